@@ -1,0 +1,111 @@
+// Reads the adjacency file and the plan. Both are lines of words.
+import ./state_map { DistrictId, Precinct, PrecinctId, StateMap }
+
+pub type Source = adjacency | plan
+
+// `line` is none if the mistake is something that the file leaves out.
+pub data InvalidInput { source: Source, line: Int?, message: LogLine }
+
+// A line of the adjacency file.
+data Row { line: Int, name: Str, county: Str, neighbors: List<Str> }
+
+// Numbers names in the order that they first appear.
+type Numbering { numbers: Map<Text, Size> = Map() }
+
+fn Numbering.number(edit self, name: Str) -> Size {
+  next = @numbers.size
+  @numbers.get_or_insert(name, next)
+}
+
+pub fn read_map(adjacency: Str, plan: Str) -> StateMap {
+  rows = read_rows(adjacency)
+  ids = precinct_ids(rows)
+  neighbors = mutual_neighbors(rows, ids)
+  var counties = Numbering {}, districts = Numbering {}, precincts = List<Precinct>()
+  district_of = read_plan(plan, ids, edit districts)
+  for id, row in rows {
+    district = district_of[id] else fail invalid(:plan, none, "precinct {row.name} has no district")
+    county = counties.number(row.county)
+    precincts.push(Precinct { name: row.name, county, district, neighbors: neighbors[id] })
+  }
+
+  StateMap.new(precincts, counties.numbers.keys(), districts.numbers.keys())
+}
+
+fn invalid(source: Source, line: Int?, take message: LogLine) -> InvalidInput {
+  InvalidInput { source, line, message }
+}
+
+// Spreadsheets put a byte-order mark at the start of what they export.
+fn lines_of(text: Str) -> List<Str> { text.trim_prefix("\u{feff}").lines() }
+
+fn read_rows(adjacency: Str) -> List<Row> {
+  var rows = List<Row>()
+  for index, text in lines_of(adjacency) {
+    line = index + 1
+    words = text.words().list()
+    match words {
+      [] => {}
+      [_] => fail invalid(:adjacency, line, "expected a precinct, its county and its neighbors")
+      [name, county, ..] => rows.push(Row { line, name, county, neighbors: copy words[2..] })
+    }
+  }
+
+  // An empty file would otherwise pass, since none of its districts is split.
+  if rows.is_empty() { fail invalid(:adjacency, none, "it has no precincts") }
+  rows
+}
+
+fn precinct_ids(rows: [Row]) -> Map<Text, PrecinctId> {
+  var ids = Map<Text, PrecinctId>()
+  for id, row in rows {
+    if ids.has(row.name) {
+      fail invalid(:adjacency, row.line, "precinct {row.name} is listed twice")
+    }
+
+    ids[row.name] = id
+  }
+
+  ids
+}
+
+// A border counts for both of its precincts, whichever of them lists it.
+fn mutual_neighbors(rows: [Row], ids: Map<Text, PrecinctId>) -> List<List<PrecinctId>> {
+  var neighbors = List.filled(rows.size, List<PrecinctId>())
+  for id, row in rows {
+    for name in row.neighbors {
+      neighbor = ids.get(name)
+        else fail invalid(:adjacency, row.line, "neighbor {name} has no line of its own")
+      if neighbor == id { continue }
+      neighbors[id].push(neighbor)
+      neighbors[neighbor].push(id)
+    }
+  }
+
+  for edit list in neighbors {
+    list.sort()
+    list.dedup()
+  }
+
+  neighbors
+}
+
+// Returns each precinct's district, or none where the plan leaves it out.
+fn read_plan(
+  plan: Str,
+  ids: Map<Text, PrecinctId>,
+  edit districts: Numbering,
+) -> List<DistrictId?> {
+  var district_of = List<DistrictId?>.filled(ids.size, none)
+  for index, text in lines_of(plan) {
+    line = index + 1
+    words = text.words().list()
+    if words.is_empty() { continue }
+    [name, district] = words else fail invalid(:plan, line, "expected a precinct and its district")
+    id = ids.get(name) else fail invalid(:plan, line, "precinct {name} isn't in the adjacency file")
+    if district_of[id] is not none { fail invalid(:plan, line, "precinct {name} is listed twice") }
+    district_of[id] = districts.number(district)
+  }
+
+  district_of
+}

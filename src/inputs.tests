@@ -1,0 +1,53 @@
+import ./state_map { Region }
+
+test "a map has each precinct's county, district and neighbors" {
+  map = read_map("a1 Ash a2\nb1 Birch a2\na2 Ash a1 b1\n", "b1 east\na1 west\na2 east\n")
+  expect map.precincts == [
+    Precinct { name: "a1", county: 0, district: 1, neighbors: [2] },
+    Precinct { name: "b1", county: 1, district: 0, neighbors: [2] },
+    Precinct { name: "a2", county: 0, district: 0, neighbors: [0, 1] },
+  ]
+  expect map.counties
+    == [Region { name: "Ash", precincts: [0, 2] }, Region { name: "Birch", precincts: [1] }]
+  expect map.districts
+    == [Region { name: "east", precincts: [1, 2] }, Region { name: "west", precincts: [0] }]
+}
+
+test "a border counts once and both ways, and no precinct borders itself" {
+  map = read_map("a Ash b b a\nb Ash\n", "a 1\nb 1\n")
+  expect map.precincts[0].neighbors == [1] and map.precincts[1].neighbors == [0]
+}
+
+test "blank lines, tabs, CR LF and a byte-order mark make no difference" {
+  plain = read_map("a Ash b\nb Birch\n", "a 1\nb 2\n")
+  expect read_map("\u{feff}a\tAsh  b\r\n\r\n b Birch", "\u{feff}a 1\r\n \r\nb\t2") == plain
+}
+
+fn mistake(adjacency: Str, plan: Str) -> Text {
+  _ = read_map(adjacency, plan) catch e {
+    return "{e.source.name} {e.line else 0}: {e.message.unquoted()}"
+  }
+
+  "none"
+}
+
+test "each mistake is reported with its file and line" {
+  expect mistake("\n", "") == "adjacency 0: it has no precincts"
+  expect mistake("a Ash\n\nb\n", "")
+    == "adjacency 3: expected a precinct, its county and its neighbors"
+  expect mistake("a Ash\na Birch\n", "") == "adjacency 2: precinct a is listed twice"
+  expect mistake("a Ash z\n", "") == "adjacency 1: neighbor z has no line of its own"
+  expect mistake("a Ash\n", each("a", "a 1 2")) == "plan 1: expected a precinct and its district"
+  expect mistake("a Ash\n", "a 1\nz 1") == "plan 2: precinct z isn't in the adjacency file"
+  expect mistake("a Ash\n", "a 1\na 1") == "plan 2: precinct a is listed twice"
+  expect mistake("a Ash\nb Ash\n", "a 1") == "plan 0: precinct b has no district"
+}
+
+test "damaged files are read or refused, and never crash" (position: u8, new_byte: u8?) {
+  var bytes = copy "a Ash b c\nb Ash a\nc Birch\n|a 1\nb 2\nc 1\n".bytes
+  at = Int(position) % bytes.size
+  if new_byte is some(byte) { bytes[at] = byte } else { bytes.truncate(at) }
+  text = bytes.utf8_lossy()
+  (adjacency, plan) = text.cut('|')
+  _ = mistake(adjacency, plan else "")
+}

@@ -1,0 +1,67 @@
+// A state's precincts, with the county, the district and the neighbors of each.
+
+// Each id is a position in one of StateMap's lists.
+pub type PrecinctId = Size
+pub type CountyId = Size
+pub type DistrictId = Size
+
+pub data Precinct {
+  name: Text,
+  county: CountyId,
+  district: DistrictId,
+  neighbors: List<PrecinctId>,
+}
+
+// A county or a district.
+pub data Region { name: Text, precincts: List<PrecinctId> }
+
+pub type StateMap {
+  pub readonly precincts: List<Precinct>,
+  pub readonly counties: List<Region>,
+  pub readonly districts: List<Region>,
+  pub readonly ids: Map<Text, PrecinctId>,
+}
+  claim every name, id in @ids { id < @precincts.size and @precincts[id].name == name }
+  claim every precinct in @precincts {
+    every neighbor in precinct.neighbors { neighbor < @precincts.size }
+  }
+
+  // A county or a district lists all of its own precincts, and no others.
+  claim every id, precinct in @precincts {
+    precinct.county < @counties.size and @counties[precinct.county].precincts.has(id)
+  }
+  claim every county, region in @counties {
+    every id in region.precincts { id < @precincts.size and @precincts[id].county == county }
+  }
+  claim every id, precinct in @precincts {
+    precinct.district < @districts.size and @districts[precinct.district].precincts.has(id)
+  }
+  claim every district, region in @districts {
+    every id in region.precincts { id < @precincts.size and @precincts[id].district == district }
+  }
+
+pub fn StateMap.new(
+  take precincts: List<Precinct>,
+  county_names: [Text],
+  district_names: [Text],
+) -> StateMap {
+  require precincts.all(precinct => precinct.neighbors.all(neighbor => neighbor < precincts.size))
+
+  counties = regions(county_names, precincts.map(precinct => precinct.county))
+  districts = regions(district_names, precincts.map(precinct => precinct.district))
+  var ids = Map<Text, PrecinctId>()
+  for id, precinct in precincts { ids[precinct.name] = id }
+  StateMap { precincts, counties, districts, ids }
+}
+
+// Sorts precincts into regions. `region_of` has a position in `names` for each precinct.
+fn regions(names: [Text], region_of: [Size]) -> List<Region> {
+  claim every id, at in region_of { at < result.size and result[at].precincts.has(id) }
+  claim every at, region in result {
+    every id in region.precincts { id < region_of.size and region_of[id] == at }
+  }
+
+  var all = names.map(name => Region { name, precincts: [] })
+  for id, at in region_of { all[at].precincts.push(id) }
+  all
+}
