@@ -17,6 +17,8 @@ fn Numbering.number(edit self, name: Str) -> Size {
   @numbers.get_or_insert(name, next)
 }
 
+fn Numbering.names(self) -> Set<Text> { Set.of(@numbers.keys()) }
+
 pub fn read_map(adjacency: Str, plan: Str) -> StateMap {
   rows = read_rows(adjacency)
   ids = precinct_ids(rows)
@@ -29,7 +31,7 @@ pub fn read_map(adjacency: Str, plan: Str) -> StateMap {
     precincts.push(Precinct { name: row.name, county, district, neighbors: neighbors[id] })
   }
 
-  StateMap.new(precincts, counties.numbers.keys(), districts.numbers.keys())
+  StateMap.new(precincts, counties.names(), districts.names())
 }
 
 fn invalid(source: Source, line: Int?, take message: LogLine) -> InvalidInput {

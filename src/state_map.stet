@@ -25,6 +25,7 @@ pub type StateMap {
   claim every precinct in @precincts {
     every neighbor in precinct.neighbors { neighbor < @precincts.size }
   }
+  claim has_unique_names(@districts)
 
   // A county or a district lists all of its own precincts, and no others.
   claim every id, precinct in @precincts {
@@ -40,10 +41,16 @@ pub type StateMap {
     every id in region.precincts { id < @precincts.size and @precincts[id].district == district }
   }
 
+pub spec fn has_unique_names(all: [Region]) -> Bool {
+  every i, a in all {
+    every j, b in all { i == j or a.name != b.name }
+  }
+}
+
 pub fn StateMap.new(
   take precincts: List<Precinct>,
-  county_names: [Text],
-  district_names: [Text],
+  county_names: Set<Text>,
+  district_names: Set<Text>,
 ) -> StateMap {
   require precincts.all(precinct => precinct.neighbors.all(neighbor => neighbor < precincts.size))
 
@@ -55,13 +62,14 @@ pub fn StateMap.new(
 }
 
 // Sorts precincts into regions. `region_of` has a position in `names` for each precinct.
-fn regions(names: [Text], region_of: [Size]) -> List<Region> {
+fn regions(names: Set<Text>, region_of: [Size]) -> List<Region> {
+  claim has_unique_names(result)
   claim every id, at in region_of { at < result.size and result[at].precincts.has(id) }
   claim every at, region in result {
     every id in region.precincts { id < region_of.size and region_of[id] == at }
   }
 
-  var all = names.map(name => Region { name, precincts: [] })
+  var all = names.keys().map(name => Region { name, precincts: [] })
   for id, at in region_of { all[at].precincts.push(id) }
   all
 }

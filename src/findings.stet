@@ -1,0 +1,232 @@
+// What the county checks have reported so far. Only lines that agree with the map get in.
+import ./protocol { Line }
+import ./state_map { CountyId, PrecinctId, StateMap }
+
+pub table Status | description: Str {
+  pending        | "wasn't checked"
+  finished       | "finished"
+  failed         | "failed"
+  timed_out      | "timed out"
+  unreadable     | "sent output that can't be read"
+}
+
+// How a check's process ended.
+pub type Ending = succeeded | failed | timed_out
+
+// Why a line was rejected.
+pub type Rejection =
+  | malformed
+  | not_in_county(Text)
+  | other_district(Text)
+  | repeated(Text)
+  | no_such_link
+
+// What a report left out.
+pub type Omission = fragment(PrecinctId) | link(PrecinctId, CountyId)
+
+pub type Findings {
+  pub readonly map: read StateMap,
+  pub readonly statuses: List<Status>,
+  // Each precinct's fragment, which is known by the first precinct on its line. So no precinct can
+  // be in two.
+  pub readonly fragment_of: List<PrecinctId?>,
+  pub readonly links: Set<(PrecinctId, CountyId)>,
+}
+  claim @statuses.size == @map.counties.size and @fragment_of.size == @map.precincts.size
+
+  // A fragment lies in one county and one district.
+  claim every id, fragment in @fragment_of {
+    if fragment is some(first) {
+      first < @map.precincts.size
+        and @map.precincts[first].county == @map.precincts[id].county
+        and @map.precincts[first].district == @map.precincts[id].district
+    }
+  }
+
+  // A finished county has reported a fragment for every precinct, and all of its links.
+  claim every id, precinct in @map.precincts {
+    if @statuses[precinct.county] == :finished { is_reported(@map, @fragment_of, @links, id) }
+  }
+
+pub spec fn is_reported(
+  map: StateMap,
+  fragment_of: [PrecinctId?],
+  links: Set<(PrecinctId, CountyId)>,
+  id: PrecinctId,
+) -> Bool {
+  id < map.precincts.size
+    and id < fragment_of.size
+    and fragment_of[id] is not none
+    and every neighbor in map.precincts[id].neighbors {
+      far_county = map.precincts[neighbor].county
+      far_county == map.precincts[id].county or links.has((id, far_county))
+    }
+}
+
+spec fn belongs_to(map: StateMap, name: Str, county: CountyId) -> Bool {
+  map.ids.get(name) is some(id) and map.precincts[id].county == county
+}
+
+spec fn is_assigned_to(map: StateMap, name: Str, district: Str) -> Bool {
+  map.ids.get(name) is some(id) and map.districts[map.precincts[id].district].name == district
+}
+
+pub fn Findings.new(map: StateMap) -> Findings {
+  claim every status in result.statuses { status == :pending }
+
+  Findings {
+    map,
+    statuses: List.filled(map.counties.size, Status.pending),
+    fragment_of: List<PrecinctId?>.filled(map.precincts.size, none),
+    links: Set(),
+  }
+}
+
+// Takes in a line of a county's report, which is none if it couldn't be parsed.
+pub fn Findings.accept(edit self, county: CountyId, line: Line?) {
+  require county < @statuses.size
+
+  // An accepted line names only this county's precincts, and a fragment has their district.
+  claim if succeeds and line is some(:link(name, _)) { belongs_to(@map, name, county) }
+  claim if succeeds and line is some(:fragment(district, names)) {
+    every name in names {
+      belongs_to(@map, name, county) and is_assigned_to(@map, name, district)
+    }
+  }
+
+  // No line moves a precinct to another fragment.
+  claim every id, fragment in old @fragment_of { fragment is none or @fragment_of[id] == fragment }
+
+  // A rejected line adds nothing, and spoils its own county alone.
+  claim if line is none { fails }
+  claim if fails { @fragment_of == old @fragment_of and @links == old @links }
+  claim @statuses
+    == if fails { (old @statuses).with_item_at(county, :unreadable) } else { old @statuses }
+
+  {
+    match line else fail Rejection.malformed {
+      :blank => {}
+      :fragment(district, names) => {
+        members = @fragment_members(county, district, names)
+        put_in_one_fragment(edit @fragment_of, members)
+      }
+      :link(name, far_county) => { _ = @links.add(@real_link(county, name, far_county)) }
+    }
+  } catch rejection {
+    @statuses[county] = :unreadable
+    fail rejection
+  }
+}
+
+fn Findings.own_precinct(self, county: CountyId, name: Str) -> PrecinctId {
+  claim if succeeds {
+    @map.ids.get(name) == result and @map.precincts[result].county == county
+  }
+
+  id = @map.ids.get(name) else fail Rejection.not_in_county(name)
+  if @map.precincts[id].county != county { fail Rejection.not_in_county(name) }
+  id
+}
+
+fn Findings.fragment_members(
+  self,
+  county: CountyId,
+  district: Str,
+  names: [Str],
+) -> List<PrecinctId> {
+  claim if succeeds {
+    every name in names {
+      belongs_to(@map, name, county) and is_assigned_to(@map, name, district)
+    }
+  }
+
+  claim if succeeds {
+    every id in result {
+      id < @fragment_of.size
+        and @fragment_of[id] is none
+        and @map.precincts[id].county == county
+        and @map.precincts[id].district == @map.precincts[result[0]].district
+    }
+  }
+
+  var members = List<PrecinctId>(), seen = Set<PrecinctId>()
+  for name in names {
+    id = @own_precinct(county, name)
+    if @map.districts[@map.precincts[id].district].name != district {
+      fail Rejection.other_district(name)
+    }
+
+    if @fragment_of[id] is not none or seen.has(id) { fail Rejection.repeated(name) }
+    seen.add(id)
+    members.push(id)
+  }
+
+  members
+}
+
+fn put_in_one_fragment(edit fragment_of: List<PrecinctId?>, members: [PrecinctId]) {
+  claim fragment_of.size == (old fragment_of).size
+  claim every id, fragment in fragment_of {
+    if members.has(id) { fragment == members[0] } else { fragment == (old fragment_of)[id] }
+  }
+
+  for id in members { fragment_of[id] = members[0] }
+}
+
+fn Findings.real_link(self, county: CountyId, name: Str, far_name: Str) -> (PrecinctId, CountyId) {
+  claim if succeeds { belongs_to(@map, name, county) }
+
+  id = @own_precinct(county, name)
+  for neighbor in @map.precincts[id].neighbors {
+    far_county = @map.precincts[neighbor].county
+    if far_county != county and @map.counties[far_county].name == far_name {
+      return (id, far_county)
+    }
+  }
+
+  fail Rejection.no_such_link
+}
+
+// Records how a county's check ended. If the check succeeded but its report isn't whole, this
+// returns the first thing that's missing.
+pub fn Findings.end(edit self, county: CountyId, ending: Ending) -> Omission? {
+  require county < @statuses.size
+
+  // A county finishes exactly when its check succeeds, with a whole report and no rejected line.
+  claim if (old @statuses)[county] == :pending {
+    (@statuses[county] == :finished)
+      == (ending == :succeeded and every id in @map.counties[county].precincts {
+        is_reported(@map, @fragment_of, @links, id)
+      })
+  } else {
+    @statuses == old @statuses
+  }
+
+  claim @statuses == (old @statuses).with_item_at(county, @statuses[county])
+
+  if @statuses[county] != :pending { return none }
+  omission = if ending == :succeeded { @first_omission(county) } else { none }
+  @statuses[county] = match ending {
+    :succeeded => if omission is none { :finished } else { :unreadable }
+    :failed => :failed
+    :timed_out => :timed_out
+  }
+
+  omission
+}
+
+fn Findings.first_omission(self, county: CountyId) -> Omission? {
+  require county < @statuses.size
+  claim (result is none)
+    == every id in @map.counties[county].precincts { is_reported(@map, @fragment_of, @links, id) }
+
+  for id in @map.counties[county].precincts {
+    if @fragment_of[id] is none { return :fragment(id) }
+    for neighbor in @map.precincts[id].neighbors {
+      far_county = @map.precincts[neighbor].county
+      if far_county != county and not @links.has((id, far_county)) { return :link(id, far_county) }
+    }
+  }
+
+  none
+}
