@@ -1,0 +1,65 @@
+// Small generated states, with a slow and plain model of what should be said of them.
+
+pub type Label = Int where 0 <= it <= 2
+pub data Cell { county: Label, district: Label }
+
+// Precinct n is named pn, and the rows are three cells wide.
+pub data Grid { cells: [Cell; 12] }
+
+fn touches(a: Int, b: Int) -> Bool { (a / 3 - b / 3).abs() + (a % 3 - b % 3).abs() == 1 }
+
+fn Grid.all(self) -> List<Int> { List.filled_by(@cells.size, n => n) }
+
+pub fn names(ids: [Int]) -> Text { ids.map(n => "p{n}").join(" ") }
+
+pub fn Grid.adjacency(self) -> Text {
+  @all()
+    .map(n => "p{n} c{@cells[n].county} {names(@all().filter(other => touches(n, other)))}\n")
+    .join("")
+}
+
+pub fn Grid.plan(self) -> Text { @all().map(n => "p{n} d{@cells[n].district}\n").join("") }
+
+// These two are in the order that they first appear.
+pub fn Grid.counties(self) -> List<Label> { Set.of(@cells.map(cell => cell.county)).keys() }
+pub fn Grid.districts(self) -> List<Label> { Set.of(@cells.map(cell => cell.district)).keys() }
+
+pub fn Grid.members(self, district: Label) -> List<Int> {
+  @all().filter(n => @cells[n].district == district)
+}
+
+// Splits some precincts into connected areas, by a flood fill that knows nothing of counties.
+pub fn areas(ids: [Int]) -> List<List<Int>> {
+  var found = List<List<Int>>()
+  for start in ids {
+    if found.any(area => area.has(start)) { continue }
+    var area: List<Int> = [start]
+    for _ in ids {
+      area = ids.filter(n => area.any(inside => n == inside or touches(n, inside)))
+    }
+
+    found.push(area)
+  }
+
+  found
+}
+
+// What a correct check prints.
+pub fn Grid.report(self, county: Label) -> Text {
+  var report = ""
+  for district in @districts() {
+    for area in areas(@members(district).filter(n => @cells[n].county == county)) {
+      report.add("fragment d{district} {names(area)}\n")
+    }
+  }
+
+  for near, cell in @cells {
+    for far, other in @cells {
+      if cell.county == county and other.county != county and touches(near, far) {
+        report.add("link p{near} c{other.county}\n")
+      }
+    }
+  }
+
+  report
+}

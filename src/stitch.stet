@@ -1,0 +1,239 @@
+// Joins fragments across county lines, and judges each district.
+import graph
+import ./findings { Findings }
+import ./state_map { CountyId, DistrictId, PrecinctId, StateMap }
+
+pub type Verdict =
+  | contiguous
+  | split(pieces: List<List<PrecinctId>>)
+  | unknown(unfinished: List<CountyId>)
+
+// Whether a and b share a border on a county line, and are in the same district.
+spec fn is_crossing(map: StateMap, a: PrecinctId, b: PrecinctId) -> Bool {
+  a < map.precincts.size
+    and map.precincts[a].neighbors.has(b)
+    and map.precincts[a].county != map.precincts[b].county
+    and map.precincts[a].district == map.precincts[b].district
+}
+
+// Whether b stands for a's fragment, or a reported link leads from a to b.
+spec fn is_joined(found: Findings, a: PrecinctId, b: PrecinctId) -> Bool {
+  a < found.fragment_of.size
+    and (found.fragment_of[a] == b
+      or is_crossing(found.map, a, b) and found.links.has((a, found.map.precincts[b].county)))
+}
+
+// A way to divide the precincts into two sides that cuts no fragment and no link. Precincts are
+// connected exactly when no such division can part them.
+spec fn is_clean_cut(found: Findings, side: [Bool]) -> Bool {
+  side.size == found.map.precincts.size and every a in 0..side.size {
+    every b in 0..side.size {
+      if is_joined(found, a, b) { side[a] == side[b] }
+    }
+  }
+}
+
+spec fn is_connected(found: Findings, ids: [PrecinctId]) -> Bool {
+  every side: List<Bool> {
+    if is_clean_cut(found, side) {
+      every a in ids {
+        every b in ids { side.get(a) == side.get(b) }
+      }
+    }
+  }
+}
+
+spec fn is_finished(found: Findings, district: DistrictId) -> Bool {
+  every precinct in found.map.precincts {
+    if precinct.district == district { found.statuses[precinct.county] == :finished }
+  }
+}
+
+// Whether the pieces cover the district, and each is connected but touches no other. It goes by the
+// map's own borders, and not by the links that were reported.
+spec fn are_separate_pieces(
+  found: Findings,
+  district: DistrictId,
+  pieces: [List<PrecinctId>],
+) -> Bool {
+  map = found.map
+  (every id, precinct in map.precincts {
+    (precinct.district == district) == any piece in pieces { piece.has(id) }
+  })
+    and (every i, a in pieces {
+      every j, b in pieces {
+        i == j or every id in a { not b.has(id) }
+      }
+    })
+    and every piece in pieces {
+      piece.size > 0 and is_connected(found, piece) and every a in piece {
+        every b in 0..map.precincts.size {
+          if is_crossing(map, a, b) or found.fragment_of.get(a) == some(some(b)) { piece.has(b) }
+        }
+      }
+    }
+}
+
+spec fn is_right(found: Findings, district: DistrictId, verdict: Verdict) -> Bool {
+  district < found.map.districts.size and match verdict {
+    :unknown(_) => not is_finished(found, district)
+    :contiguous =>
+      is_finished(found, district) and is_connected(found, found.map.districts[district].precincts)
+    :split(pieces) => is_finished(found, district)
+      and pieces.size > 1
+      and are_separate_pieces(found, district, pieces)
+  }
+}
+
+// Returns a verdict for each district, in the map's order.
+pub fn verdicts(found: Findings) -> List<Verdict> {
+  claim result.size == found.map.districts.size
+  claim every district, verdict in result { is_right(found, district, verdict) }
+
+  group_of = groups(found)
+  List.filled_by(found.map.districts.size, district => judge(found, group_of, district))
+}
+
+// Whether two precincts have the same number exactly when fragments and links connect them.
+spec fn are_groups(found: Findings, group_of: [Size]) -> Bool {
+  count = group_of.size
+  count == found.map.precincts.size
+    and (every a in 0..count {
+      every b in 0..count {
+        if is_joined(found, a, b) { group_of[a] == group_of[b] }
+      }
+    })
+    and every side: List<Bool> {
+      if is_clean_cut(found, side) {
+        every a in 0..count { side.get(group_of[a]) == side[a] }
+      }
+    }
+}
+
+fn groups(found: Findings) -> List<Size> {
+  claim are_groups(found, result)
+
+  merge(found.map.precincts.size, joins(found))
+}
+
+// The pairs of precincts that a fragment or a link holds together.
+fn joins(found: Findings) -> List<(PrecinctId, PrecinctId)> {
+  claim every (a, b) in result {
+    a < found.map.precincts.size and b < found.map.precincts.size and is_joined(found, a, b)
+  }
+
+  claim every a in 0..found.map.precincts.size {
+    every b in 0..found.map.precincts.size {
+      if is_joined(found, a, b) { result.has((a, b)) }
+    }
+  }
+
+  var pairs = List<(PrecinctId, PrecinctId)>()
+  for id in 0..found.map.precincts.size {
+    for other in joined_to(found, id) { pairs.push((id, other)) }
+  }
+
+  pairs
+}
+
+fn joined_to(found: Findings, id: PrecinctId) -> List<PrecinctId> {
+  require id < found.map.precincts.size
+  claim every other in result {
+    other < found.map.precincts.size and is_joined(found, id, other)
+  }
+
+  claim every other in 0..found.map.precincts.size {
+    if is_joined(found, id, other) { result.has(other) }
+  }
+
+  near = found.map.precincts[id]
+  var others = near.neighbors.filter(neighbor => {
+    far = found.map.precincts[neighbor]
+    far.county != near.county
+      and far.district == near.district
+      and found.links.has((id, far.county))
+  })
+
+  if found.fragment_of[id] is some(first) { others.push(first) }
+  others
+}
+
+spec fn cuts_no_pair(side: [Bool], pairs: [(Size, Size)]) -> Bool {
+  every (a, b) in pairs { side.get(a) == side.get(b) }
+}
+
+// Labels the numbers below `count`, so that two match exactly when a chain of pairs connects them.
+fn merge(count: Size, pairs: [(Size, Size)]) -> List<Size> {
+  proved require every (a, b) in pairs { a < count and b < count }
+  claim result.size == count
+  claim every (a, b) in pairs { result[a] == result[b] }
+  claim every side: List<Bool> {
+    if cuts_no_pair(side, pairs) {
+      every n in 0..count { side.get(result[n]) == side.get(n) }
+    }
+  }
+
+  var sets = graph.UnionFind.new()
+  for at, (first, second) in pairs {
+    invariant every (a, b) in pairs[..at] { sets.smallest_in_set(a) == sets.smallest_in_set(b) }
+    invariant every side: List<Bool> {
+      if cuts_no_pair(side, pairs) {
+        every n in 0..count { side.get(sets.smallest_in_set(n)) == side.get(n) }
+      }
+    }
+
+    _ = sets.union(first, second)
+  }
+
+  sets.labels(count)
+}
+
+fn judge(found: Findings, group_of: [Size], district: DistrictId) -> Verdict {
+  proved require are_groups(found, group_of) and district < found.map.districts.size
+  claim is_right(found, district, result)
+
+  unfinished = unfinished_counties(found, district)
+  if not unfinished.is_empty() { return :unknown(unfinished) }
+
+  pieces = split_by_group(found.map.districts[district].precincts, group_of)
+  if pieces.size > 1 { :split(pieces) } else { :contiguous }
+}
+
+fn unfinished_counties(found: Findings, district: DistrictId) -> List<CountyId> {
+  require district < found.map.districts.size
+  claim result.is_empty() == is_finished(found, district)
+
+  var counties = Set<CountyId>()
+  members = found.map.districts[district].precincts
+  for at, id in members {
+    invariant counties.is_empty() == every done in members[..at] {
+      found.statuses[found.map.precincts[done].county] == :finished
+    }
+
+    county = found.map.precincts[id].county
+    if found.statuses[county] != :finished { counties.add(county) }
+  }
+
+  counties.keys()
+}
+
+fn split_by_group(members: [PrecinctId], group_of: [Size]) -> List<List<PrecinctId>> {
+  proved require every id in members { id < group_of.size }
+  claim every id in members {
+    any piece in result { piece.has(id) }
+  }
+
+  claim every piece in result {
+    piece.size > 0 and every id in piece { members.has(id) }
+  }
+
+  claim every piece in result {
+    every id in members { piece.has(id) == (group_of[id] == group_of[piece[0]]) }
+  }
+
+  claim every i, a in result {
+    every j, b in result { i == j or group_of[a[0]] != group_of[b[0]] }
+  }
+
+  members.group_by(id => group_of[id]).values()
+}

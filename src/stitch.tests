@@ -1,0 +1,68 @@
+import ./grids { Grid }
+import ./inputs
+import ./protocol
+
+// Judges a state whose counties all succeed, with these reports.
+fn judge_reports(adjacency: Str, plan: Str, reports: [Str]) -> List<Verdict> {
+  map = inputs.read_map(adjacency, plan)
+  var found = Findings.new(map)
+  for county, report in reports {
+    for line in report.lines() { found.accept(county, protocol.parse_line(line)) }
+    _ = found.end(county, :succeeded)
+  }
+
+  verdicts(found)
+}
+
+test "two fragments of one county can be joined through another county" {
+  reports = ["fragment 1 a1\nfragment 1 a2\nlink a1 B\nlink a2 B", "fragment 1 b\nlink b A"]
+  expect judge_reports("a1 A b\na2 A b\nb B", "a1 1\na2 1\nb 1", reports) == [:contiguous]
+}
+
+test "a link through another district joins nothing" {
+  reports = ["fragment 1 a1\nfragment 1 a2\nlink a1 B\nlink a2 B", "fragment 2 b\nlink b A"]
+  expect judge_reports("a1 A b\na2 A b\nb B", "a1 1\na2 1\nb 2", reports)
+    == [:split([[0], [1]]), :contiguous]
+}
+
+test "a link joins only the precincts that it touches in the far county" {
+  reports = [
+    "fragment 1 a1\nfragment 1 a2\nlink a1 B\nlink a2 B",
+    "fragment 1 b1\nfragment 1 b2\nlink b1 A\nlink b2 A",
+  ]
+  expect judge_reports("a1 A b1\na2 A b2\nb1 B\nb2 B", "a1 1\na2 1\nb1 1\nb2 1", reports)
+    == [:split([[0, 2], [1, 3]])]
+}
+
+test "inside a county, the check decides what's connected" {
+  expect judge_reports("a1 A a2\na2 A", "a1 1\na2 1", ["fragment 1 a1\nfragment 1 a2"])
+    == [:split([[0], [1]])]
+  expect judge_reports("a1 A\na2 A", "a1 1\na2 1", ["fragment 1 a1 a2"]) == [:contiguous]
+}
+
+test "a county that was never checked leaves its districts unknown" {
+  expect judge_reports("a A\nb B", "a 1\nb 2", ["fragment 1 a"]) == [:contiguous, :unknown([1])]
+}
+
+test "stitching agrees with a flood fill of the whole state" (grid: Grid, broken: grids.Label?) {
+  map = inputs.read_map(grid.adjacency(), grid.plan())
+  var found = Findings.new(map)
+  for id, county in grid.counties() {
+    for line in grid.report(county).lines() { found.accept(id, protocol.parse_line(line)) }
+    expect found.end(id, if broken == county { :failed } else { :succeeded }) is none
+  }
+
+  actual = verdicts(found)
+  expect actual.size == grid.districts().size
+  for id, district in grid.districts() {
+    members = grid.members(district)
+    areas = grids.areas(members)
+    if broken is some(county) and members.any(n => grid.cells[n].county == county) {
+      expect actual[id] is :unknown([unfinished]) and grid.counties()[unfinished] == county
+    } else if areas.size == 1 {
+      expect actual[id] == :contiguous
+    } else {
+      expect actual[id] is :split(pieces) and "{pieces}" == "{areas}"
+    }
+  }
+}
