@@ -113,10 +113,13 @@ pub fn Findings.accept(edit self, county: CountyId, line: Line?) {
       :link(name, far_county) => { _ = @links.add(@real_link(county, name, far_county)) }
     }
   } catch rejection {
-    @statuses[county] = :unreadable
+    @reject(county)
     fail rejection
   }
 }
+
+// Marks a county as having sent output that can't be read.
+pub fn Findings.reject(edit self, county: CountyId) { @statuses[county] = :unreadable }
 
 fn Findings.own_precinct(self, county: CountyId, name: Str) -> PrecinctId {
   claim if succeeds {

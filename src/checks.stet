@@ -1,0 +1,177 @@
+// Runs one check for each county, several at a time, and logs what becomes of each.
+import children { Children }
+import exec
+import logging
+import streams
+import ./findings { Ending, Findings, Omission, Rejection }
+import ./protocol
+import ./state_map { CountyId, StateMap }
+
+pub data Options { checker: Command, jobs: Size, timeout: Duration } where jobs > 0
+
+// One rejected line settles a county, but the next few help whoever has to mend the checker.
+const max_rejected_lines = 20
+
+// No report line needs to be longer than the check's input. This is room for extra spaces.
+const line_slack_bytes = 1 << 16
+
+// How much of the end of a check's standard error is logged.
+const error_tail_bytes = 500
+
+// A check that's running.
+type Check {
+  lines: streams.LineReader,
+  is_stopped: Bool = false,
+  rejected_lines: Size = 0,
+  error_tail: List<u8> = [],
+}
+
+type Run { found: Findings, processes: Children<CountyId>, checks: Map<CountyId, Check> }
+
+pub fn check_counties(map: StateMap, options: Options) -> Findings {
+  // Each check's input is sent whole, and a first send needs no room in the queue.
+  var run = Run { found: Findings.new(map), processes: Children<CountyId>.new(0), checks: Map() }
+  for county in 0..map.counties.size {
+    while run.checks.size >= options.jobs { run.handle_events() }
+    run.start(county, options)
+  }
+
+  while not run.checks.is_empty() { run.handle_events() }
+  take run.found
+}
+
+fn Run.start(edit self, county: CountyId, options: Options) {
+  name = @found.map.counties[county].name
+  logging.info("check started", [("county", "{name}")])
+  start = exec.Start {
+    input: :pipe,
+    output: :pipe,
+    error: :pipe,
+    group: :tree(0s),  // A checker may be a script, whose own children have to stop with it.
+    env: [exec.Variable { name: "COUNTY", value: name }],
+  }
+
+  input = protocol.county_input(@found.map, county)
+  is_new = @processes.add(county, exec.start(options.checker, start), timeout: options.timeout)
+  if not is_new { panic("each county is started once") }
+
+  // If the check didn't start, this is refused, and its `exited` event says why.
+  _ = @processes.send(county, input)
+  @processes.close(county)
+  @checks[county] = Check { lines: streams.LineReader.new_fail_fast(input.size + line_slack_bytes) }
+}
+
+fn Run.handle_events(edit self) {
+  @processes.wait()
+  while @processes.next() is some(event) {
+    match take event {
+      :output(county, bytes) => @read_report(county, bytes, has_ended: false)
+      :error(county, bytes) => {
+        edit check = @checks[county]
+        check.error_tail = copy (check.error_tail + bytes).last_items(error_tail_bytes)
+      }
+      :exited(county, outcome) => @finish(county, outcome)
+      :writable(_) => {}
+    }
+  }
+}
+
+fn Run.read_report(edit self, county: CountyId, take bytes: List<u8>, has_ended: Bool) {
+  edit check = @checks[county]
+  name = @found.map.counties[county].name
+  while not check.is_stopped {
+    has_line = check.lines.next_from_buffer(edit bytes, has_ended) catch too_long {
+      @found.reject(county)
+      log_rejection(name, too_long.number, "it's too long")
+      check.is_stopped = true
+      break
+    }
+
+    if not has_line { return }
+    @found.accept(county, protocol.parse_line(check.lines.line())) catch rejection {
+      log_rejection(name, check.lines.number, describe_rejection(rejection))
+      check.rejected_lines += 1
+      check.is_stopped = check.rejected_lines == max_rejected_lines
+    }
+  }
+
+  @processes.stop(county)
+}
+
+fn Run.finish(edit self, county: CountyId, outcome: exec.RunResult) {
+  ending = ending_of(outcome)
+
+  // Only a check that succeeded can be trusted to have finished a line that has no line ending.
+  if ending == :succeeded { @read_report(county, [], has_ended: true) }
+
+  check = @checks.swap_remove(county) else panic("a check ends once")
+  log_exit(@found.map.counties[county].name, outcome, check.error_tail)
+  if @found.end(county, ending) is some(omission) { log_omission(@found.map, county, omission) }
+}
+
+fn ending_of(outcome: exec.RunResult) -> Ending {
+  claim (result == :succeeded) == (outcome.status == :exited(0) and outcome.complete)
+
+  match outcome.status {
+    :exited(0) if outcome.complete => :succeeded
+    :timed_out => :timed_out
+    else => :failed
+  }
+}
+
+fn log_exit(county: Str, outcome: exec.RunResult, error_tail: [u8]) {
+  var fields: List<(LogLine, LogLine)> = [("county", "{county}")]
+  if outcome.status is not :timed_out { fields.push(("status", "{describe_exit(outcome)}")) }
+  errors = error_tail.trim().utf8_lossy()
+  if not errors.is_empty() { fields.push(("stderr", "{errors}")) }
+
+  match ending_of(outcome) {
+    :succeeded => logging.info("check exited", fields)
+    :failed => logging.warn("check failed", fields)
+    :timed_out => logging.warn("check timed out", fields)
+  }
+}
+
+fn describe_exit(outcome: exec.RunResult) -> Text {
+  match outcome.status {
+    :exited(0) if not outcome.complete => "exit code 0, but it left a process running"
+    :exited(code) => "exit code {code}"
+    :killed(signal) => "killed by signal {signal}"
+    :not_runnable => "the checker isn't a program that can be run"
+    :failed(cause) => "the checker didn't start: {cause}"
+    :timed_out => "timed out"
+    :needs_terminal => "it tried to use the terminal"
+    :too_large | :canceled => "stopped for its output"
+  }
+}
+
+fn log_rejection(county: Str, line_number: Int, reason: Str) {
+  logging.warn("line rejected", [
+    ("county", "{county}"),
+    ("line", "{line_number}"),
+    ("reason", "{reason}"),
+  ])
+}
+
+fn describe_rejection(rejection: Rejection) -> Text {
+  match rejection {
+    :malformed => "expected fragment DISTRICT PRECINCT... or link PRECINCT COUNTY, in UTF-8"
+    :not_in_county(name) => "precinct {name} isn't in this county"
+    :other_district(name) => "precinct {name} is in another district"
+    :repeated(name) => "precinct {name} is already in a fragment"
+    :no_such_link => "the adjacency file has no such link"
+  }
+}
+
+fn log_omission(map: StateMap, county: CountyId, omission: Omission) {
+  reason = match omission {
+    :fragment(id) => "precinct {map.precincts[id].name} is in no fragment"
+    :link(id, far) =>
+      "the link from {map.precincts[id].name} to {map.counties[far].name} is missing"
+  }
+
+  logging.warn("report incomplete", [
+    ("county", "{map.counties[county].name}"),
+    ("reason", "{reason}"),
+  ])
+}
