@@ -1,6 +1,8 @@
 #!/bin/sh
-# Tests the output and exit codes of the built program, $PROGRAM. It runs in an empty folder.
+# Tests the built program, $PROGRAM, with real checkers. It runs in an empty folder.
 set -eu
+
+cp "$(dirname "$0")"/../example/* .
 
 # Runs a command, saves what it prints in the files out and err, and checks its exit code.
 expect_exit() {
@@ -18,10 +20,69 @@ expect_text() {
   grep -qF -- "$2" "$1" || { echo "expected '$2' in $1, but got: $(cat "$1")"; exit 1; }
 }
 
-printf 'a Ash\n' > map
-printf 'a 1\n' > plan
-expect_exit 0 "$PROGRAM" --adjacency map --plan plan echo fragment 1 a
-expect_text out 'district 1: contiguous'
+stitch() { "$PROGRAM" --adjacency adjacency.txt --plan plan.txt "$@"; }
 
-expect_exit 0 "$PROGRAM" --help
-expect_text out usage
+# Waits for the process whose id is in the file `pid` to be gone.
+expect_gone() {
+  pid=$(cat pid)
+  for _ in $(seq 100); do
+    kill -0 "$pid" 2> /dev/null || return 0
+    sleep 0.1
+  done
+  echo "process $pid was left running"
+  exit 1
+}
+
+# README.md's example.
+expect_exit 1 stitch awk -f check.awk
+diff - out <<'END'
+district 1: contiguous
+district 2: split into 2 pieces
+  piece 1: a2
+  piece 2: c3
+district 3: contiguous
+END
+
+# Runs some shell code in place of Cedar's check, and expects just Cedar's districts to be unknown.
+expect_cedar() {
+  timeout=$1 code_for_cedar=$2 problem=$3 logged=$4
+  expect_exit 3 stitch --timeout "$timeout" \
+    sh -c "if [ \"\$COUNTY\" = Cedar ]; then $code_for_cedar; else awk -f check.awk; fi"
+  diff - out <<END
+district 1: contiguous
+district 2: unknown
+  county Cedar $problem
+district 3: unknown
+  county Cedar $problem
+END
+  expect_text err "$logged"
+}
+
+unreadable="sent output that can't be read"
+expect_cedar 60s 'awk -f check.awk; exit 5' failed 'exit code 5'
+expect_cedar 60s 'awk -f check.awk; kill -9 $$' failed 'killed by signal 9'
+expect_cedar 60s 'awk -f check.awk; echo fragment 1 a1' "$unreadable" "a1 isn't in this county"
+expect_cedar 60s true "$unreadable" 'c1 is in no fragment'
+expect_cedar 60s yes "$unreadable" 'line=20'
+expect_cedar 60s 'cat /dev/zero' "$unreadable" 'too long'
+
+# The deadline holds however much a check prints.
+expect_cedar 3s 'yes "" & yes >&2' 'timed out' 'check timed out county="Cedar"'
+
+# Nothing that a check starts outlives its deadline, the check itself, or this program.
+expect_cedar 3s 'trap "" TERM; sleep 100 & echo $! > pid; wait' 'timed out' 'check timed out'
+expect_gone
+expect_cedar 60s 'awk -f check.awk; sleep 100 & echo $! > pid' failed 'left a process running'
+expect_gone
+
+rm pid
+"$PROGRAM" --adjacency adjacency.txt --plan plan.txt --jobs 1 \
+  sh -c 'sleep 100 & echo $! > pid; wait' > out 2> err &
+program=$!
+for _ in $(seq 100); do [ -s pid ] || sleep 0.1; done
+kill "$program"
+expect_exit 143 wait "$program"
+expect_gone
+
+expect_exit 3 stitch ./no-such-checker
+expect_text err "the checker didn't start"
