@@ -1,0 +1,66 @@
+#!/usr/bin/env python3
+"""Runs the built program on large grids, and compares it with a flood fill of the whole state."""
+import os
+import random
+import subprocess
+import time
+
+CHECKER = os.path.join(os.path.dirname(os.path.abspath(__file__)), "..", "example", "check.awk")
+
+
+def neighbors(n, side):
+    row, column = divmod(n, side)
+    steps = [(row > 0, -side), (column > 0, -1), (column < side - 1, 1), (row < side - 1, side)]
+    return [n + step for is_inside, step in steps if is_inside]
+
+
+def expected_output(districts, side):
+    pieces = {district: [] for district in districts}
+    seen = [False] * len(districts)
+    for start, district in enumerate(districts):
+        if seen[start]:
+            continue
+        seen[start] = True
+        piece = [start]
+        for n in piece:
+            for other in neighbors(n, side):
+                if not seen[other] and districts[other] == district:
+                    seen[other] = True
+                    piece.append(other)
+        pieces[district].append(sorted(piece))
+
+    lines = []
+    for district, its_pieces in pieces.items():
+        if len(its_pieces) == 1:
+            lines.append(f"district {district}: contiguous\n")
+            continue
+        lines.append(f"district {district}: split into {len(its_pieces)} pieces\n")
+        for number, piece in enumerate(its_pieces, 1):
+            lines.append(f"  piece {number}: {' '.join(f'p{n}' for n in piece)}\n")
+    return "".join(lines)
+
+
+def check(side, county_side, options):
+    """Districts are stripes across the counties, and a few stray precincts split some of them."""
+    districts = [n // side // 20 for n in range(side * side)]
+    rng = random.Random(side)
+    for _ in range(8):
+        districts[rng.randrange(len(districts))] = rng.choice(districts)
+
+    with open("adjacency", "w") as adjacency, open("plan", "w") as plan:
+        for n, district in enumerate(districts):
+            county = f"{n // side // county_side}-{n % side // county_side}"
+            adjacency.write(f"p{n} {county} {' '.join(f'p{m}' for m in neighbors(n, side))}\n")
+            plan.write(f"p{n} {district}\n")
+
+    command = [os.environ["PROGRAM"], "--adjacency", "adjacency", "--plan", "plan", *options]
+    began = time.monotonic()
+    ran = subprocess.run([*command, "awk", "-f", CHECKER], capture_output=True, text=True)
+    print(f"{side * side} precincts, {county_side ** 2} to a county: {time.monotonic() - began:.1f} s")
+    assert ran.returncode == 1, (ran.returncode, ran.stderr[-1000:])
+    assert ran.stdout == expected_output(districts, side)
+
+
+check(side=1000, county_side=63, options=[])  # More precincts than any state has census blocks.
+check(side=320, county_side=320, options=[])  # One county, far larger than a pipe's buffer.
+check(side=160, county_side=10, options=["--jobs", "100"])
