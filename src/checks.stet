@@ -3,6 +3,7 @@ import children { Children }
 import exec
 import logging
 import streams
+import tasks
 import ./findings { Ending, Findings, Omission, Rejection }
 import ./protocol
 import ./state_map { CountyId, StateMap }
@@ -32,11 +33,15 @@ pub fn check_counties(map: StateMap, options: Options) -> Findings {
   // Each check's input is sent whole, and a first send needs no room in the queue.
   var run = Run { found: Findings.new(map), processes: Children<CountyId>.new(0), checks: Map() }
   for county in 0..map.counties.size {
-    while run.checks.size >= options.jobs { run.handle_events() }
+    while run.checks.size >= options.jobs { run.handle_events(forever) }
     run.start(county, options)
+
+    // Starting hundreds of checks takes a while, and the first ones mustn't spend their time
+    // waiting for their input.
+    run.handle_events(0s)
   }
 
-  while not run.checks.is_empty() { run.handle_events() }
+  while not run.checks.is_empty() { run.handle_events(forever) }
   take run.found
 }
 
@@ -61,8 +66,8 @@ fn Run.start(edit self, county: CountyId, options: Options) {
   @checks[county] = Check { lines: streams.LineReader.new_fail_fast(input.size + line_slack_bytes) }
 }
 
-fn Run.handle_events(edit self) {
-  @processes.wait()
+fn Run.handle_events(edit self, max_wait: Duration) {
+  tasks.limit_waits(max_wait, () => @processes.wait())
   while @processes.next() is some(event) {
     match take event {
       :output(county, bytes) => @read_report(county, bytes, has_ended: false)

@@ -1,5 +1,6 @@
 // These tests use fake checkers and simulated time.
 import exec { FakeExec, FakeStreams, Script, Scripts }
+import sim
 import system { FakeLog }
 import ./findings { Status }
 import ./inputs
@@ -102,4 +103,12 @@ test "a check that floods its output is stopped early" {
     == [:unreadable, :finished, :finished]
   expect ash_log().count(line => line.contains("line rejected")) == rejections
   expect (Clock.monotonic() - began).seconds() == 1
+}
+
+test "running checks are attended to between starts" {
+  sim.set_max_delay(0ms)  // A poll between starts only finds what is ready at that instant.
+  _ = check_three(Script { steps: [:stdout("oops\n"), :sleep(1s)] })
+  rejected = Log.lines.find_where(line => line.contains("line rejected"))
+  last_started = Log.lines.find(`info: check started county="Cedar"`)
+  expect rejected is some(earlier) and last_started is some(later) and earlier < later
 }
