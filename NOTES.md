@@ -15,3 +15,15 @@
 5. A line from a check is accepted only if every precinct that it names belongs to that county.
 6. A split district's pieces are really separate, and list each of its precincts once.
 7. A slow check is stopped at its deadline, and leaves no process behind.
+
+## Other rules
+
+- A border counts for both of its precincts, even if only one of them lists it. A precinct is never its own neighbor, even if it lists itself.
+- The inputs are refused, before any check starts, if there are no precincts, if a precinct is listed twice in a file, if a neighbor has no line of its own, or if the two files don't have the same precincts.
+- Names are compared exactly, so `1` and `01` are different districts. Blank lines are skipped everywhere, and there are no comments or headers.
+- Districts are printed in the order that the plan first names them. Pieces and their precincts follow the order of the adjacency file.
+- A deadline counts from that county's own start. A check that reaches it is killed with no grace period, and isn't retried.
+- A check that exits with 0 but leaves a process running has failed, and that process is killed.
+- A check is stopped early after 20 rejected lines, or at a line that's over 64 KiB longer than its whole input.
+- A county with a rejected line is listed as unreadable, even if its check then fails or times out. The log has both.
+- The last 500 bytes of a check's standard error are logged when it ends.
