@@ -27,3 +27,4 @@
 - A check is stopped early after 20 rejected lines, or at a line that's over 64 KiB longer than its whole input.
 - A county with a rejected line is listed as unreadable, even if its check then fails or times out. The log has both.
 - The last 500 bytes of a check's standard error are logged when it ends.
+- Control characters in names are replaced in the results, so that a plan can't disguise a verdict on a terminal.

@@ -1,4 +1,5 @@
 // Turns the verdicts into what the reviewer sees.
+import printf
 import ./findings { Findings }
 import ./stitch { Verdict }
 
@@ -25,7 +26,8 @@ pub fn text(found: Findings, verdicts: [Verdict]) -> Text {
     }
   }
 
-  output
+  // Whoever drew the plan chose its names, and an escape code in one could hide a verdict.
+  output.split('\n').map(line => printf.replace_control_chars(line)).join("\n")
 }
 
 pub fn exit_code(verdicts: [Verdict]) -> u8 {
