@@ -8,7 +8,7 @@ import ./findings { Ending, Findings, Omission, Rejection }
 import ./protocol
 import ./state_map { CountyId, StateMap }
 
-pub data Options { checker: Command, jobs: Size, timeout: Duration } where jobs > 0
+pub data Options { checker: Command, jobs: Int, timeout: Duration } where jobs > 0
 
 // One rejected line settles a county, but the next few help whoever has to mend the checker.
 const max_rejected_lines = 20

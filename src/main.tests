@@ -31,6 +31,13 @@ test "the results go to standard output, and the log to standard error" with sce
   })
 }
 
+test "there's no upper limit on jobs" with scenarios {
+  with_two_counties(() => {
+    for report in reports { Exec.register_once("check", script(:quick, report)) }
+    expect run_command("{files} --jobs 92337203685477580 check").exit_code == 0
+  })
+}
+
 test "a missing checker leaves every district unknown" with scenarios {
   with_two_counties(() => {
     Exec.only_scripts = true
