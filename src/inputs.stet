@@ -26,6 +26,9 @@ pub fn read_map(adjacency: Str, plan: Str) -> StateMap {
   var counties = Numbering {}, districts = Numbering {}, precincts = List<Precinct>()
   district_of = read_plan(plan, ids, edit districts)
   for id, row in rows {
+    invariant precincts.size == id
+      and every done in 0..id { precincts[done].name == rows[done].name }
+
     district = district_of[id] else fail invalid(:plan, none, "precinct {row.name} has no district")
     county = counties.number(row.county)
     precincts.push(Precinct { name: row.name, county, district, neighbors: neighbors[id] })
@@ -59,6 +62,10 @@ fn read_rows(adjacency: Str) -> List<Row> {
 }
 
 fn precinct_ids(rows: [Row]) -> Map<Text, PrecinctId> {
+  claim if succeeds {
+    every id, row in rows { result.get(row.name) == id }
+  }
+
   var ids = Map<Text, PrecinctId>()
   for id, row in rows {
     if ids.has(row.name) {

@@ -21,11 +21,14 @@ pub type StateMap {
   pub readonly districts: List<Region>,
   pub readonly ids: Map<Text, PrecinctId>,
 }
+  // A name stands for one precinct, county or district, and every precinct can be found by its own.
   claim every name, id in @ids { id < @precincts.size and @precincts[id].name == name }
+  claim every id, precinct in @precincts { @ids.get(precinct.name) == id }
+  claim has_unique_names(@counties) and has_unique_names(@districts)
+
   claim every precinct in @precincts {
     every neighbor in precinct.neighbors { neighbor < @precincts.size }
   }
-  claim has_unique_names(@districts)
 
   // A county or a district lists all of its own precincts, and no others.
   claim every id, precinct in @precincts {
@@ -40,6 +43,9 @@ pub type StateMap {
   claim every district, region in @districts {
     every id in region.precincts { id < @precincts.size and @precincts[id].district == district }
   }
+  claim every region in @districts { has_no_repeats(region.precincts) }
+
+pub spec fn has_no_repeats(ids: [Size]) -> Bool { ids.all_distinct(id => id) }
 
 pub spec fn has_unique_names(all: [Region]) -> Bool {
   every i, a in all {
@@ -53,6 +59,11 @@ pub fn StateMap.new(
   district_names: Set<Text>,
 ) -> StateMap {
   require precincts.all(precinct => precinct.neighbors.all(neighbor => neighbor < precincts.size))
+  proved require every i, a in precincts {
+    every j, b in precincts { i == j or a.name != b.name }
+  }
+
+  claim result.precincts == old precincts
 
   counties = regions(county_names, precincts.map(precinct => precinct.county))
   districts = regions(district_names, precincts.map(precinct => precinct.district))
@@ -68,6 +79,8 @@ fn regions(names: Set<Text>, region_of: [Size]) -> List<Region> {
   claim every at, region in result {
     every id in region.precincts { id < region_of.size and region_of[id] == at }
   }
+
+  claim every region in result { has_no_repeats(region.precincts) }
 
   var all = names.keys().map(name => Region { name, precincts: [] })
   for id, at in region_of { all[at].precincts.push(id) }
