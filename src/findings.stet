@@ -33,11 +33,13 @@ pub type Findings {
   pub readonly links: Set<(PrecinctId, CountyId)>,
 }
   claim @statuses.size == @map.counties.size and @fragment_of.size == @map.precincts.size
+  claim every method { identical(@map, old @map) }
 
-  // A fragment lies in one county and one district.
+  // A fragment holds the precinct that it's known by, and lies in one county and one district.
   claim every id, fragment in @fragment_of {
     if fragment is some(first) {
       first < @map.precincts.size
+        and @fragment_of[first] == first
         and @map.precincts[first].county == @map.precincts[id].county
         and @map.precincts[first].district == @map.precincts[id].district
     }
@@ -71,7 +73,39 @@ spec fn is_assigned_to(map: StateMap, name: Str, district: Str) -> Bool {
   map.ids.get(name) is some(id) and map.districts[map.precincts[id].district].name == district
 }
 
+// Whether the names are those of this county's precincts in this district, and none is repeated or
+// already in a fragment.
+spec fn is_valid_fragment(found: Findings, county: CountyId, district: Str, names: [Str]) -> Bool {
+  (every name in names {
+    belongs_to(found.map, name, county)
+      and is_assigned_to(found.map, name, district)
+      and found.fragment_of[found.map.ids[name]] is none
+  })
+    and every i in 0..names.size {
+      every j in 0..i { names[i] != names[j] }
+    }
+}
+
+// Whether the name is that of a precinct of this county, which touches the other county.
+spec fn is_valid_link(map: StateMap, county: CountyId, name: Str, far_name: Str) -> Bool {
+  belongs_to(map, name, county) and any neighbor in map.precincts[map.ids[name]].neighbors {
+    far_county = map.precincts[neighbor].county
+    far_county != county and map.counties[far_county].name == far_name
+  }
+}
+
+spec fn is_valid(found: Findings, county: CountyId, line: Line?) -> Bool {
+  match line {
+    none => false
+    some(:blank) => true
+    some(:fragment(district, names)) => is_valid_fragment(found, county, district, names)
+    some(:link(name, far_name)) => is_valid_link(found.map, county, name, far_name)
+  }
+}
+
 pub fn Findings.new(map: StateMap) -> Findings {
+  claim identical(result.map, map) and result.links.is_empty()
+  claim every fragment in result.fragment_of { fragment is none }
   claim every status in result.statuses { status == :pending }
 
   Findings {
@@ -92,6 +126,37 @@ pub fn Findings.accept(edit self, county: CountyId, line: Line?) {
     every name in names {
       belongs_to(@map, name, county) and is_assigned_to(@map, name, district)
     }
+  }
+
+  // A line is accepted exactly when it's valid.
+  claim succeeds == is_valid(old self, county, line)
+
+  // A fragment's precincts end up together, and apart from all others. Nothing else is recorded.
+  claim if succeeds and line is some(:fragment(_, names)) {
+    every id, precinct in @map.precincts {
+      if names.has(precinct.name) {
+        @fragment_of[id] is not none and every other, far in @map.precincts {
+          (@fragment_of[other] == @fragment_of[id]) == names.has(far.name)
+        }
+      } else {
+        @fragment_of[id] == (old @fragment_of)[id]
+      }
+    }
+  } else {
+    @fragment_of == old @fragment_of
+  }
+
+  // A link is added as it was written, and no other link is added or lost.
+  claim if succeeds and line is some(:link(name, far_name)) {
+    every id: PrecinctId {
+      every far: CountyId {
+        @links.has((id, far))
+          == ((old @links).has((id, far))
+            or @map.precincts.get(id)?.name == name and @map.counties.get(far)?.name == far_name)
+      }
+    }
+  } else {
+    identical(@links, old @links)
   }
 
   // No line moves a precinct to another fragment.
@@ -119,9 +184,16 @@ pub fn Findings.accept(edit self, county: CountyId, line: Line?) {
 }
 
 // Marks a county as having sent output that can't be read.
-pub fn Findings.reject(edit self, county: CountyId) { @statuses[county] = :unreadable }
+pub fn Findings.reject(edit self, county: CountyId) {
+  require county < @statuses.size
+  claim @statuses == (old @statuses).with_item_at(county, :unreadable)
+  claim @fragment_of == old @fragment_of and identical(@links, old @links)
+
+  @statuses[county] = :unreadable
+}
 
 fn Findings.own_precinct(self, county: CountyId, name: Str) -> PrecinctId {
+  claim succeeds == belongs_to(@map, name, county)
   claim if succeeds {
     @map.ids.get(name) == result and @map.precincts[result].county == county
   }
@@ -137,10 +209,9 @@ fn Findings.fragment_members(
   district: Str,
   names: [Str],
 ) -> List<PrecinctId> {
+  claim succeeds == is_valid_fragment(self, county, district, names)
   claim if succeeds {
-    every name in names {
-      belongs_to(@map, name, county) and is_assigned_to(@map, name, district)
-    }
+    result.size == names.size and every at, name in names { @map.ids.get(name) == result[at] }
   }
 
   claim if succeeds {
@@ -153,7 +224,13 @@ fn Findings.fragment_members(
   }
 
   var members = List<PrecinctId>(), seen = Set<PrecinctId>()
-  for name in names {
+  for at, name in names {
+    invariant members.size == at
+      and every done in 0..at { @map.ids.get(names[done]) == members[done] }
+
+    invariant every id: PrecinctId { seen.has(id) == members.has(id) }
+    invariant is_valid_fragment(self, county, district, names[..at])
+
     id = @own_precinct(county, name)
     if @map.districts[@map.precincts[id].district].name != district {
       fail Rejection.other_district(name)
@@ -177,7 +254,10 @@ fn put_in_one_fragment(edit fragment_of: List<PrecinctId?>, members: [PrecinctId
 }
 
 fn Findings.real_link(self, county: CountyId, name: Str, far_name: Str) -> (PrecinctId, CountyId) {
-  claim if succeeds { belongs_to(@map, name, county) }
+  claim succeeds == is_valid_link(@map, county, name, far_name)
+  claim if succeeds {
+    @map.ids.get(name) == result.0 and @map.counties.get(result.1)?.name == far_name
+  }
 
   id = @own_precinct(county, name)
   for neighbor in @map.precincts[id].neighbors {
@@ -205,7 +285,18 @@ pub fn Findings.end(edit self, county: CountyId, ending: Ending) -> Omission? {
     @statuses == old @statuses
   }
 
+  // Any other county is given the reason why it didn't finish.
+  claim if (old @statuses)[county] == :pending {
+    match ending {
+      :succeeded => @statuses[county] == :finished or @statuses[county] == :unreadable
+      :failed => @statuses[county] == :failed
+      :timed_out => @statuses[county] == :timed_out
+    }
+  }
+
+  // Nothing else changes.
   claim @statuses == (old @statuses).with_item_at(county, @statuses[county])
+  claim @fragment_of == old @fragment_of and identical(@links, old @links)
 
   if @statuses[county] != :pending { return none }
   omission = if ending == :succeeded { @first_omission(county) } else { none }
