@@ -4,7 +4,7 @@
 
 1. **How does a check report a link, if a line may name only its own county's precincts?** SPEC.md asks for both, but the far end of a link is always in another county. The rule about lines is kept to the letter: a link names the precinct at this end and the *county* at the other, and the adjacency file says which precincts it touches there. A line that names the far precinct is rejected.
 2. **Does one rejected line spoil its county?** Here it does. It counts as output that can't be read, even if the other lines would make a whole report.
-3. **Is a check believed about which precincts connect inside its county?** Here it is, since that's the job SPEC.md gives it. A checker that puts two separate areas of a district in one fragment can get that district called contiguous.
+3. **Is a check believed about which precincts connect inside its county?** Only in part. It's believed that each fragment is connected, since that's the job SPEC.md gives it. So a checker that puts two separate areas of a district in one fragment can get that district called contiguous, or two of its pieces listed as one. It isn't believed that two precincts of a district are apart if the adjacency file says that they touch, since a split district's pieces have to be separate. That report can't be read, and the county's districts are unknown. So a border that shouldn't count has to be left out of the adjacency file.
 
 ## Rules that must always hold
 

@@ -173,6 +173,8 @@ fn log_omission(map: StateMap, county: CountyId, omission: Omission) {
     :fragment(id) => "precinct {map.precincts[id].name} is in no fragment"
     :link(id, far) =>
       "the link from {map.precincts[id].name} to {map.counties[far].name} is missing"
+    :border(a, b) =>
+      "{map.precincts[a].name} and {map.precincts[b].name} touch, but are in different fragments"
   }
 
   logging.warn("report incomplete", [

@@ -22,7 +22,10 @@ pub type Rejection =
   | no_such_link
 
 // What a report left out.
-pub type Omission = fragment(PrecinctId) | link(PrecinctId, CountyId)
+pub type Omission =
+  | fragment(PrecinctId)
+  | link(PrecinctId, CountyId)
+  | border(PrecinctId, PrecinctId)  // They touch and share a district, but not a fragment.
 
 pub type Findings {
   pub readonly map: read StateMap,
@@ -45,7 +48,8 @@ pub type Findings {
     }
   }
 
-  // A finished county has reported a fragment for every precinct, and all of its links.
+  // A finished county has reported a fragment for every precinct, and all of its links. No two of
+  // its fragments of one district touch.
   claim every id, precinct in @map.precincts {
     if @statuses[precinct.county] == :finished { is_reported(@map, @fragment_of, @links, id) }
   }
@@ -60,8 +64,13 @@ pub spec fn is_reported(
     and id < fragment_of.size
     and fragment_of[id] is not none
     and every neighbor in map.precincts[id].neighbors {
-      far_county = map.precincts[neighbor].county
-      far_county == map.precincts[id].county or links.has((id, far_county))
+      far = map.precincts[neighbor]
+      if far.county != map.precincts[id].county {
+        links.has((id, far.county))
+      } else {
+        far.district != map.precincts[id].district
+          or fragment_of.get(neighbor) == fragment_of.get(id)
+      }
     }
 }
 
@@ -314,11 +323,20 @@ fn Findings.first_omission(self, county: CountyId) -> Omission? {
   claim (result is none)
     == every id in @map.counties[county].precincts { is_reported(@map, @fragment_of, @links, id) }
 
-  for id in @map.counties[county].precincts {
+  members = @map.counties[county].precincts
+  for id in members {
     if @fragment_of[id] is none { return :fragment(id) }
-    for neighbor in @map.precincts[id].neighbors {
-      far_county = @map.precincts[neighbor].county
-      if far_county != county and not @links.has((id, far_county)) { return :link(id, far_county) }
+  }
+
+  for id in members {
+    near = @map.precincts[id]
+    for neighbor in near.neighbors {
+      far = @map.precincts[neighbor]
+      if far.county != county {
+        if not @links.has((id, far.county)) { return :link(id, far.county) }
+      } else if far.district == near.district and @fragment_of[neighbor] != @fragment_of[id] {
+        return :border(id, neighbor)
+      }
     }
   }
 

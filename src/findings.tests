@@ -61,11 +61,12 @@ test "a rejected line spoils its county, even if the rest of the report is whole
   expect findings.end(ash, :succeeded) is none and findings.statuses == [:unreadable, :pending]
 }
 
-test "a report that leaves out a precinct or a link can't be read" {
+test "a report that leaves out a precinct, a link or a border can't be read" {
   (lines, omission) = each(
     ("", Omission.fragment(0)),
     ("fragment 1 a1\nfragment 2 a3\nlink a3 Birch", Omission.fragment(1)),
     ("fragment 1 a1\nfragment 2 a2 a3", Omission.link(2, birch)),
+    ("fragment 1 a1\nfragment 2 a2\nfragment 2 a3\nlink a3 Birch", Omission.border(1, 2)),
   )
   map = sample_map()
   var findings = Findings.new(map)

@@ -8,12 +8,16 @@ pub type Verdict =
   | split(pieces: List<List<PrecinctId>>)
   | unknown(unfinished: List<CountyId>)
 
-// Whether a and b share a border on a county line, and are in the same district.
-spec fn is_crossing(map: StateMap, a: PrecinctId, b: PrecinctId) -> Bool {
+// Whether a and b share a border, and are in the same district.
+spec fn touches(map: StateMap, a: PrecinctId, b: PrecinctId) -> Bool {
   a < map.precincts.size
     and map.precincts[a].neighbors.has(b)
-    and map.precincts[a].county != map.precincts[b].county
     and map.precincts[a].district == map.precincts[b].district
+}
+
+// Whether they touch across a county line.
+spec fn is_crossing(map: StateMap, a: PrecinctId, b: PrecinctId) -> Bool {
+  touches(map, a, b) and map.precincts[a].county != map.precincts[b].county
 }
 
 // Whether b stands for a's fragment, or a reported link leads from a to b.
@@ -68,7 +72,7 @@ spec fn are_separate_pieces(
     and every piece in pieces {
       piece.size > 0 and is_connected(found, piece) and every a in piece {
         every b in 0..map.precincts.size {
-          if is_crossing(map, a, b) or found.fragment_of.get(a) == some(some(b)) { piece.has(b) }
+          if touches(map, a, b) or found.fragment_of.get(a) == some(some(b)) { piece.has(b) }
         }
       }
     }

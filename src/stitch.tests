@@ -34,9 +34,14 @@ test "a link joins only the precincts that it touches in the far county" {
     == [:split([[0, 2], [1, 3]])]
 }
 
-test "inside a county, the check decides what's connected" {
+test "a check that parts two touching precincts can't get a district called split" {
   expect judge_reports("a1 A a2\na2 A", "a1 1\na2 1", ["fragment 1 a1\nfragment 1 a2"])
-    == [:split([[0], [1]])]
+    == [:unknown([0])]
+  expect judge_reports("a X b\nb X c\nc X", "a 1\nb 1\nc 1", ["fragment 1 a b\nfragment 1 c"])
+    == [:unknown([0])]
+}
+
+test "a check is believed when it says that a fragment is connected" {
   expect judge_reports("a1 A\na2 A", "a1 1\na2 1", ["fragment 1 a1 a2"]) == [:contiguous]
 }
 

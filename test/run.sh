@@ -63,6 +63,7 @@ expect_cedar 60s 'awk -f check.awk; exit 5' failed 'exit code 5'
 expect_cedar 60s 'awk -f check.awk; kill -9 $$' failed 'killed by signal 9'
 expect_cedar 60s 'awk -f check.awk; echo fragment 1 a1' "$unreadable" "a1 isn't in this county"
 expect_cedar 60s true "$unreadable" 'c1 is in no fragment'
+expect_cedar 60s 'grep -v ^border | awk -f check.awk' "$unreadable" 'c1 and c2 touch, but are in'
 expect_cedar 60s yes "$unreadable" 'line=20'
 expect_cedar 60s 'cat /dev/zero' "$unreadable" 'too long'
 
