@@ -1,7 +1,7 @@
 // Joins fragments across county lines, and judges each district.
 import graph
 import ./findings { Findings }
-import ./state_map { CountyId, DistrictId, PrecinctId, StateMap }
+import ./state_map { CountyId, DistrictId, PrecinctId, StateMap, has_no_repeats }
 
 pub type Verdict =
   | contiguous
@@ -53,8 +53,19 @@ spec fn is_finished(found: Findings, district: DistrictId) -> Bool {
   }
 }
 
-// Whether the pieces cover the district, and each is connected but touches no other. It goes by the
-// map's own borders, and not by the links that were reported.
+// Whether these are the counties that hold part of the district and didn't finish, once each.
+spec fn are_at_fault(found: Findings, district: DistrictId, counties: [CountyId]) -> Bool {
+  has_no_repeats(counties) and every county: CountyId {
+    counties.has(county) == any precinct in found.map.precincts {
+      precinct.district == district
+        and precinct.county == county
+        and found.statuses[precinct.county] != :finished
+    }
+  }
+}
+
+// Whether the pieces list each of the district's precincts once, and each piece is connected but
+// touches no other. It goes by the map's own borders, and not by the links that were reported.
 spec fn are_separate_pieces(
   found: Findings,
   district: DistrictId,
@@ -70,7 +81,7 @@ spec fn are_separate_pieces(
       }
     })
     and every piece in pieces {
-      piece.size > 0 and is_connected(found, piece) and every a in piece {
+      piece.size > 0 and has_no_repeats(piece) and is_connected(found, piece) and every a in piece {
         every b in 0..map.precincts.size {
           if touches(map, a, b) or found.fragment_of.get(a) == some(some(b)) { piece.has(b) }
         }
@@ -80,7 +91,8 @@ spec fn are_separate_pieces(
 
 spec fn is_right(found: Findings, district: DistrictId, verdict: Verdict) -> Bool {
   district < found.map.districts.size and match verdict {
-    :unknown(_) => not is_finished(found, district)
+    :unknown(counties) =>
+      not is_finished(found, district) and are_at_fault(found, district, counties)
     :contiguous =>
       is_finished(found, district) and is_connected(found, found.map.districts[district].precincts)
     :split(pieces) => is_finished(found, district)
@@ -206,12 +218,19 @@ fn judge(found: Findings, group_of: [Size], district: DistrictId) -> Verdict {
 fn unfinished_counties(found: Findings, district: DistrictId) -> List<CountyId> {
   require district < found.map.districts.size
   claim result.is_empty() == is_finished(found, district)
+  claim are_at_fault(found, district, result)
 
   var counties = Set<CountyId>()
   members = found.map.districts[district].precincts
   for at, id in members {
     invariant counties.is_empty() == every done in members[..at] {
       found.statuses[found.map.precincts[done].county] == :finished
+    }
+
+    invariant every county: CountyId {
+      counties.has(county) == any done in members[..at] {
+        found.map.precincts[done].county == county and found.statuses[county] != :finished
+      }
     }
 
     county = found.map.precincts[id].county
@@ -237,6 +256,10 @@ fn split_by_group(members: [PrecinctId], group_of: [Size]) -> List<List<Precinct
 
   claim every i, a in result {
     every j, b in result { i == j or group_of[a[0]] != group_of[b[0]] }
+  }
+
+  claim if has_no_repeats(members) {
+    every piece in result { has_no_repeats(piece) }
   }
 
   members.group_by(id => group_of[id]).values()

@@ -49,6 +49,12 @@ test "a county that was never checked leaves its districts unknown" {
   expect judge_reports("a A\nb B", "a 1\nb 2", ["fragment 1 a"]) == [:contiguous, :unknown([1])]
 }
 
+test "an unknown district lists each of its unfinished counties once, and no others" {
+  adjacency = "a A\nb1 B\nc C\nd D\nb2 B"
+  expect judge_reports(adjacency, "a 1\nb1 1\nc 2\nd 1\nb2 1", ["fragment 1 a"])
+    == [:unknown([1, 3]), :unknown([2])]
+}
+
 test "stitching agrees with a flood fill of the whole state" (grid: Grid, broken: grids.Label?) {
   map = inputs.read_map(grid.adjacency(), grid.plan())
   var found = Findings.new(map)

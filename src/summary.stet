@@ -32,6 +32,10 @@ pub fn text(found: Findings, verdicts: [Verdict]) -> Text {
 
 pub fn exit_code(verdicts: [Verdict]) -> u8 {
   claim (result == 0) == every verdict in verdicts { verdict is :contiguous }
+  claim (result == 3) == any verdict in verdicts { verdict is :unknown(_) }
+  claim (result == 1)
+    == ((any verdict in verdicts { verdict is :split(_) })
+      and every verdict in verdicts { verdict is not :unknown(_) })
 
   if verdicts.any(verdict => verdict is :unknown(_)) { return 3 }
   if verdicts.any(verdict => verdict is :split(_)) { 1 } else { 0 }
