@@ -1,4 +1,6 @@
 // Joins fragments across county lines, and judges each district.
+part areas
+
 import graph
 import ./findings { Findings }
 import ./state_map { CountyId, DistrictId, PrecinctId, StateMap, has_no_repeats }
@@ -82,7 +84,7 @@ spec fn are_separate_pieces(
     })
     and every piece in pieces {
       piece.size > 0 and has_no_repeats(piece) and is_connected(found, piece) and every a in piece {
-        every b in 0..map.precincts.size {
+        a < map.precincts.size and every b in 0..map.precincts.size {
           if touches(map, a, b) or found.fragment_of.get(a) == some(some(b)) { piece.has(b) }
         }
       }
@@ -105,6 +107,9 @@ spec fn is_right(found: Findings, district: DistrictId, verdict: Verdict) -> Boo
 pub fn verdicts(found: Findings) -> List<Verdict> {
   claim result.size == found.map.districts.size
   claim every district, verdict in result { is_right(found, district, verdict) }
+  claim every district, verdict in result { matches_map(found, district, verdict) } by {
+    right_verdict_matches_map(found, district, verdict)
+  }
 
   group_of = groups(found)
   List.filled_by(found.map.districts.size, district => judge(found, group_of, district))
