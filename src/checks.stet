@@ -4,7 +4,7 @@ import exec
 import logging
 import streams
 import tasks
-import ./findings { Ending, Findings, Omission, Rejection }
+import ./findings { Ending, Findings, Omission, Rejection, Status }
 import ./protocol
 import ./state_map { CountyId, StateMap }
 
@@ -29,11 +29,66 @@ type Check {
 
 type Run { found: Findings, processes: Children<CountyId>, checks: Map<CountyId, Check> }
 
+// Whether the process exited with 0, in time and leaving nothing behind.
+spec fn is_clean(outcome: exec.RunResult) -> Bool {
+  outcome.status == :exited(0) and outcome.complete
+}
+
+spec fn has_exited_cleanly(county: Int) -> Bool {
+  any Children<CountyId>.next(_) returned some(:exited(key, outcome)) {
+    key == county and is_clean(outcome)
+  }
+}
+
+// Whether each county that has sent a line that's too long, or was rejected, is unreadable.
+spec fn are_bad_lines_marked(statuses: [Status]) -> Bool {
+  (every Run.next_line(_, county, _, _) failed _ { statuses.get(county) == some(:unreadable) })
+    and every Findings.accept(_, county, _) failed _ { statuses.get(county) == some(:unreadable) }
+}
+
+spec fn has_started(run: Run, county: CountyId) -> Bool {
+  run.checks.has(county) or run.found.statuses.get(county) != some(:pending)
+}
+
+// What every step of a run keeps: no county is forgotten, and no bad line is forgiven.
+spec fn follows(was: Run, now: Run) -> Bool {
+  identical(now.found.map, was.found.map) and every county, status in was.found.statuses {
+    (status != :unreadable or now.found.statuses[county] == :unreadable)
+      and (not has_started(was, county) or has_started(now, county))
+  }
+}
+
 pub fn check_counties(map: StateMap, options: Options) -> Findings {
+  // Every county's check is run to its end.
+  claim identical(result.map, map)
+  claim every status in result.statuses { status != :pending }
+
+  // A county whose check failed, timed out or sent a bad line never counts as finished.
+  claim every county, status in result.statuses {
+    status != :finished or has_exited_cleanly(county)
+  }
+
+  claim are_bad_lines_marked(result.statuses)
+
   // Each check's input is sent whole, and a first send needs no room in the queue.
   var run = Run { found: Findings.new(map), processes: Children<CountyId>.new(0), checks: Map() }
   for county in 0..map.counties.size {
-    while run.checks.size >= options.jobs { run.handle_events(forever) }
+    invariant identical(run.found.map, map) and are_bad_lines_marked(run.found.statuses)
+    invariant every done in 0..county { has_started(run, done) }
+    invariant every id, status in run.found.statuses {
+      status != :finished or has_exited_cleanly(id)
+    }
+
+    while run.checks.size >= options.jobs {
+      invariant identical(run.found.map, map) and are_bad_lines_marked(run.found.statuses)
+      invariant every done in 0..county { has_started(run, done) }
+      invariant every id, status in run.found.statuses {
+        status != :finished or has_exited_cleanly(id)
+      }
+
+      run.handle_events(forever)
+    }
+
     run.start(county, options)
 
     // Starting hundreds of checks takes a while, and the first ones mustn't spend their time
@@ -41,11 +96,22 @@ pub fn check_counties(map: StateMap, options: Options) -> Findings {
     run.handle_events(0s)
   }
 
-  while not run.checks.is_empty() { run.handle_events(forever) }
+  while not run.checks.is_empty() {
+    invariant identical(run.found.map, map) and are_bad_lines_marked(run.found.statuses)
+    invariant every done in 0..map.counties.size { has_started(run, done) }
+    invariant every id, status in run.found.statuses {
+      status != :finished or has_exited_cleanly(id)
+    }
+
+    run.handle_events(forever)
+  }
+
   take run.found
 }
 
 fn Run.start(edit self, county: CountyId, options: Options) {
+  claim identical(@found, old @found) and follows(old self, self) and @checks.has(county)
+
   name = @found.map.counties[county].name
   logging.info("check started", [("county", "{name}")])
   start = exec.Start {
@@ -67,8 +133,18 @@ fn Run.start(edit self, county: CountyId, options: Options) {
 }
 
 fn Run.handle_events(edit self, max_wait: Duration) {
+  claim follows(old self, self) and are_bad_lines_marked(@found.statuses)
+  claim every id, status in @found.statuses {
+    status != :finished or (old @found.statuses)[id] == :finished or has_exited_cleanly(id)
+  }
+
   tasks.limit_waits(max_wait, () => @processes.wait())
   while @processes.next() is some(event) {
+    invariant follows(old self, self) and are_bad_lines_marked(@found.statuses)
+    invariant every id, status in @found.statuses {
+      status != :finished or (old @found.statuses)[id] == :finished or has_exited_cleanly(id)
+    }
+
     match take event {
       :output(county, bytes) => @read_report(county, bytes, has_ended: false)
       :error(county, bytes) => {
@@ -82,17 +158,26 @@ fn Run.handle_events(edit self, max_wait: Duration) {
 }
 
 fn Run.read_report(edit self, county: CountyId, take bytes: List<u8>, has_ended: Bool) {
-  edit check = @checks[county]
+  require county < @found.statuses.size
+  claim follows(old self, self) and are_bad_lines_marked(@found.statuses)
+  claim @found.statuses == old @found.statuses
+    or @found.statuses == (old @found.statuses).with_item_at(county, :unreadable)
+
   name = @found.map.counties[county].name
-  while not check.is_stopped {
-    has_line = check.lines.next_from_buffer(edit bytes, has_ended) catch too_long {
+  while not @checks[county].is_stopped {
+    invariant follows(old self, self) and are_bad_lines_marked(@found.statuses)
+    invariant @found.statuses == old @found.statuses
+      or @found.statuses == (old @found.statuses).with_item_at(county, :unreadable)
+
+    has_line = @next_line(county, edit bytes, has_ended) catch too_long {
       @found.reject(county)
       log_rejection(name, too_long.number, "it's too long")
-      check.is_stopped = true
+      @checks[county].is_stopped = true
       break
     }
 
     if not has_line { return }
+    edit check = @checks[county]
     @found.accept(county, protocol.parse_line(check.lines.line())) catch rejection {
       log_rejection(name, check.lines.number, describe_rejection(rejection))
       check.rejected_lines += 1
@@ -103,7 +188,19 @@ fn Run.read_report(edit self, county: CountyId, take bytes: List<u8>, has_ended:
   @processes.stop(county)
 }
 
+// Moves on to the county's next whole line, if it has one. This fails if that line is too long.
+fn Run.next_line(edit self, county: CountyId, edit bytes: List<u8>, has_ended: Bool) -> Bool {
+  @checks[county].lines.next_from_buffer(edit bytes, has_ended)
+}
+
 fn Run.finish(edit self, county: CountyId, outcome: exec.RunResult) {
+  claim follows(old self, self) and are_bad_lines_marked(@found.statuses)
+  claim every id, status in @found.statuses {
+    status != :finished
+      or (old @found.statuses)[id] == :finished
+      or id == county and is_clean(outcome)
+  }
+
   ending = ending_of(outcome)
 
   // Only a check that succeeded can be trusted to have finished a line that has no line ending.
@@ -115,7 +212,8 @@ fn Run.finish(edit self, county: CountyId, outcome: exec.RunResult) {
 }
 
 fn ending_of(outcome: exec.RunResult) -> Ending {
-  claim (result == :succeeded) == (outcome.status == :exited(0) and outcome.complete)
+  claim (result == :succeeded) == is_clean(outcome)
+  claim (result == :timed_out) == (outcome.status == :timed_out)
 
   match outcome.status {
     :exited(0) if outcome.complete => :succeeded

@@ -105,6 +105,14 @@ test "a check that floods its output is stopped early" {
   expect (Clock.monotonic() - began).seconds() == 1
 }
 
+test "a line that's too long spoils a whole report, even if it's blank and the check exits with 0" {
+  ending = each("\n", "")
+  expect check_three(prints(ash_report + " ".repeat(60_000) + ending))
+    == [:finished, :finished, :finished]
+  expect check_three(prints(ash_report + " ".repeat(70_000) + ending))
+    == [:unreadable, :finished, :finished]
+}
+
 test "running checks are attended to between starts" {
   sim.set_max_delay(0ms)  // A poll between starts only finds what is ready at that instant.
   _ = check_three(Script { steps: [:stdout("oops\n"), :sleep(1s)] })
