@@ -70,6 +70,16 @@ pub fn check_counties(map: StateMap, options: Options) -> Findings {
 
   claim are_bad_lines_marked(result.statuses)
 
+  // Each check gets the deadline, and is started so that its own children are killed with it.
+  claim before exec.start(_, start) { start.group == :tree(0s) }
+  claim before Children<CountyId>.add(_, _, _, timeout, stop) {
+    timeout == options.timeout and stop == exec.StopOptions {}
+  }
+
+  claim never uses Children.set_time_limit
+  claim never uses exec.start except [Run.start]
+  claim before Run.start(run, _, _) { run.checks.size < options.jobs }
+
   // Each check's input is sent whole, and a first send needs no room in the queue.
   var run = Run { found: Findings.new(map), processes: Children<CountyId>.new(0), checks: Map() }
   for county in 0..map.counties.size {

@@ -40,6 +40,17 @@ fn report_invalid(options: Options, mistake: inputs.InvalidInput) -> u8 {
 }
 
 fn main() -> u8 {
+  // What's printed, and the exit code, come from the verdicts on what the checks reported.
+  claim before io.write_stdout(output) {
+    last checks.check_counties returned found
+      and output == summary.text(found, stitch.verdicts(found))
+  }
+
+  claim if checks.check_counties called and io.write_stdout never failed {
+    last checks.check_counties returned found
+      and result == summary.exit_code(stitch.verdicts(found))
+  }
+
   options = cli.read<Options>("county-stitch") catch e { return cli.report(e) }
   map = inputs.read_map(
     io.read_text(options.adjacency.path()),

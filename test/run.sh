@@ -76,6 +76,12 @@ expect_gone
 expect_cedar 60s 'awk -f check.awk; sleep 100 & echo $! > pid' failed 'left a process running'
 expect_gone
 
+# Nor does a process that has moved to a session of its own.
+rm pid
+leave='import os, time; os.setsid(); print(os.getpid(), file=open("pid", "w"), flush=True)'
+expect_cedar 3s "python3 -c '$leave; time.sleep(100)' & wait" 'timed out' 'check timed out'
+expect_gone
+
 rm pid
 "$PROGRAM" --adjacency adjacency.txt --plan plan.txt --jobs 1 \
   sh -c 'sleep 100 & echo $! > pid; wait' > out 2> err &
