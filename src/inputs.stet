@@ -19,15 +19,32 @@ fn Numbering.number(edit self, name: Str) -> Size {
 
 fn Numbering.names(self) -> Set<Text> { Set.of(@numbers.keys()) }
 
+// Whether two different precincts touch, which either one's line can say.
+spec fn share_border(rows: [Row], a: Int, b: Int) -> Bool {
+  0 <= a < rows.size
+    and 0 <= b < rows.size
+    and a != b
+    and (rows[a].neighbors.has(rows[b].name) or rows[b].neighbors.has(rows[a].name))
+}
+
 pub fn read_map(adjacency: Str, plan: Str) -> StateMap {
+  // The map has the precincts and the borders of the adjacency file's rows, and no others.
+  claim if succeeds and read_rows(adjacency) returns file_rows {
+    result.precincts.size == file_rows.size and every a, precinct in result.precincts {
+      precinct.name == file_rows[a].name
+        and every b: PrecinctId { precinct.neighbors.has(b) == share_border(file_rows, a, b) }
+    }
+  }
+
   rows = read_rows(adjacency)
   ids = precinct_ids(rows)
   neighbors = mutual_neighbors(rows, ids)
   var counties = Numbering {}, districts = Numbering {}, precincts = List<Precinct>()
   district_of = read_plan(plan, ids, edit districts)
   for id, row in rows {
-    invariant precincts.size == id
-      and every done in 0..id { precincts[done].name == rows[done].name }
+    invariant precincts.size == id and every done in 0..id {
+      precincts[done].name == rows[done].name and precincts[done].neighbors == neighbors[done]
+    }
 
     district = district_of[id] else fail invalid(:plan, none, "precinct {row.name} has no district")
     county = counties.number(row.county)
@@ -61,10 +78,13 @@ fn read_rows(adjacency: Str) -> List<Row> {
   rows
 }
 
+spec fn is_index(ids: Map<Text, PrecinctId>, rows: [Row]) -> Bool {
+  (every id, row in rows { ids.get(row.name) == id })
+    and every name, id in ids { id < rows.size and rows[id].name == name }
+}
+
 fn precinct_ids(rows: [Row]) -> Map<Text, PrecinctId> {
-  claim if succeeds {
-    every id, row in rows { result.get(row.name) == id }
-  }
+  claim if succeeds { is_index(result, rows) }
 
   var ids = Map<Text, PrecinctId>()
   for id, row in rows {
@@ -78,11 +98,38 @@ fn precinct_ids(rows: [Row]) -> Map<Text, PrecinctId> {
   ids
 }
 
+// Whether a's row names b, before position `at` of row `id`.
+spec fn is_named_before(rows: [Row], a: Int, b: Int, id: Int, at: Int) -> Bool {
+  0 <= a < rows.size
+    and 0 <= b < rows.size
+    and any i, name in rows[a].neighbors { name == rows[b].name and (a < id or a == id and i < at) }
+}
+
+spec fn are_borders_before(neighbors: [List<PrecinctId>], rows: [Row], id: Int, at: Int) -> Bool {
+  neighbors.size == rows.size and every a, list in neighbors {
+    every b: PrecinctId {
+      list.has(b)
+        == (a != b and (is_named_before(rows, a, b, id, at) or is_named_before(rows, b, a, id, at)))
+    }
+  }
+}
+
 // A border counts for both of its precincts, whichever of them lists it.
 fn mutual_neighbors(rows: [Row], ids: Map<Text, PrecinctId>) -> List<List<PrecinctId>> {
+  proved require is_index(ids, rows)
+  claim if succeeds {
+    result.size == rows.size and every a, list in result {
+      every b: PrecinctId { list.has(b) == share_border(rows, a, b) }
+    }
+  }
+
   var neighbors = List.filled(rows.size, List<PrecinctId>())
   for id, row in rows {
-    for name in row.neighbors {
+    invariant are_borders_before(neighbors, rows, id, 0)
+
+    for at, name in row.neighbors {
+      invariant are_borders_before(neighbors, rows, id, at)
+
       neighbor = ids.get(name)
         else fail invalid(:adjacency, row.line, "neighbor {name} has no line of its own")
       if neighbor == id { continue }
