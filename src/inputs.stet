@@ -11,13 +11,21 @@ data Row { line: Int, name: Str, county: Str, neighbors: List<Str> }
 
 // Numbers names in the order that they first appear.
 type Numbering { numbers: Map<Text, Size> = Map() }
+  claim every at, entry in @numbers.entry_list() { entry.value == at }
 
 fn Numbering.number(edit self, name: Str) -> Size {
+  claim @numbers.get(name) == result
+  claim every other, number in old @numbers { @numbers.get(other) == number }
+
   next = @numbers.size
   @numbers.get_or_insert(name, next)
 }
 
-fn Numbering.names(self) -> Set<Text> { Set.of(@numbers.keys()) }
+fn Numbering.names(self) -> Set<Text> {
+  claim every name, number in @numbers { number < result.size and result.keys()[number] == name }
+
+  Set.of(@numbers.keys())
+}
 
 // Whether two different precincts touch, which either one's line can say.
 spec fn share_border(rows: [Row], a: Int, b: Int) -> Bool {
@@ -36,6 +44,23 @@ pub fn read_map(adjacency: Str, plan: Str) -> StateMap {
     }
   }
 
+  // Each precinct is in the county that its row names, and the district that the plan names.
+  claim if succeeds and read_rows(adjacency) returns file_rows {
+    every id, row in file_rows {
+      result.counties[result.precincts[id].county].name == row.county
+    }
+  }
+
+  claim if succeeds {
+    every text in lines_of(plan) {
+      if text.word_list() is [name, district] {
+        any precinct in result.precincts {
+          precinct.name == name and result.districts[precinct.district].name == district
+        }
+      }
+    }
+  }
+
   rows = read_rows(adjacency)
   ids = precinct_ids(rows)
   neighbors = mutual_neighbors(rows, ids)
@@ -43,7 +68,10 @@ pub fn read_map(adjacency: Str, plan: Str) -> StateMap {
   district_of = read_plan(plan, ids, edit districts)
   for id, row in rows {
     invariant precincts.size == id and every done in 0..id {
-      precincts[done].name == rows[done].name and precincts[done].neighbors == neighbors[done]
+      precincts[done].name == rows[done].name
+        and precincts[done].neighbors == neighbors[done]
+        and counties.numbers.get(rows[done].county) == precincts[done].county
+        and district_of[done] == precincts[done].district
     }
 
     district = district_of[id] else fail invalid(:plan, none, "precinct {row.name} has no district")
@@ -146,14 +174,35 @@ fn mutual_neighbors(rows: [Row], ids: Map<Text, PrecinctId>) -> List<List<Precin
   neighbors
 }
 
+spec fn are_assigned(
+  lines: [Str],
+  ids: Map<Text, PrecinctId>,
+  district_of: [DistrictId?],
+  districts: Numbering,
+) -> Bool {
+  every text in lines {
+    if text.word_list() is [name, district] {
+      any known, id in ids {
+        known == name and any title, number in districts.numbers {
+          title == district and district_of.get(id) == some(some(number))
+        }
+      }
+    }
+  }
+}
+
 // Returns each precinct's district, or none where the plan leaves it out.
 fn read_plan(
   plan: Str,
   ids: Map<Text, PrecinctId>,
   edit districts: Numbering,
 ) -> List<DistrictId?> {
+  claim if succeeds { are_assigned(lines_of(plan), ids, result, districts) }
+
   var district_of = List<DistrictId?>.filled(ids.size, none)
   for index, text in lines_of(plan) {
+    invariant are_assigned(lines_of(plan)[..index], ids, district_of, districts)
+
     line = index + 1
     words = text.words().list()
     if words.is_empty() { continue }

@@ -53,6 +53,10 @@ pub spec fn has_unique_names(all: [Region]) -> Bool {
   }
 }
 
+pub spec fn are_named(all: [Region], names: Set<Text>) -> Bool {
+  all.size == names.size and every at, name in names.keys() { all[at].name == name }
+}
+
 pub fn StateMap.new(
   take precincts: List<Precinct>,
   county_names: Set<Text>,
@@ -64,6 +68,7 @@ pub fn StateMap.new(
   }
 
   claim result.precincts == old precincts
+  claim are_named(result.counties, county_names) and are_named(result.districts, district_names)
 
   counties = regions(county_names, precincts.map(precinct => precinct.county))
   districts = regions(district_names, precincts.map(precinct => precinct.district))
@@ -74,7 +79,7 @@ pub fn StateMap.new(
 
 // Sorts precincts into regions. `region_of` has a position in `names` for each precinct.
 fn regions(names: Set<Text>, region_of: [Size]) -> List<Region> {
-  claim has_unique_names(result)
+  claim has_unique_names(result) and are_named(result, names)
   claim every id, at in region_of { at < result.size and result[at].precincts.has(id) }
   claim every at, region in result {
     every id in region.precincts { id < region_of.size and region_of[id] == at }
