@@ -9,6 +9,23 @@ pub type Line =
 
 // Returns none if the line has none of the known forms.
 pub fn parse_line(bytes: [u8]) -> Line? {
+  // A line is read word for word.
+  spec written = bytes.word_list()
+  claim match result {
+    some(:blank) => written.is_empty()
+    some(:fragment(district, names)) => written.size == names.size + 2
+      and names.size > 0
+      and written[0] == "fragment"
+      and written[1] == district
+      and every at, name in names { written[at + 2] == name }
+    some(:link(name, far_county)) =>
+      written.size == 3 and written[0] == "link" and written[1] == name and written[2] == far_county
+    none => not is_utf8(bytes)
+      or not (written.is_empty()
+        or written.size >= 3 and written[0] == "fragment"
+        or written.size == 3 and written[0] == "link")
+  }
+
   text = try bytes.utf8()
   words = text.words().list()
   match words {
