@@ -86,6 +86,15 @@ test "each rejected line is logged, and spoils only the county that sent it" {
   ]
 }
 
+test "the log says why a line was rejected" {
+  (line, reason) = each(
+    ("fragment 2 a", "precinct a is in another district"),
+    ("link a Cedar", "the adjacency file has no such link"),
+  )
+  expect check_three(prints(line)) == [:unreadable, :finished, :finished]
+  expect ash_log()[1] == "warn: line rejected county=\"Ash\" line=1 reason=\"{reason}\""
+}
+
 test "a bad last line counts, even with no line ending" {
   expect check_three(prints(ash_report + "oops")) == [:unreadable, :finished, :finished]
 }

@@ -53,6 +53,28 @@ pub fn Grid.report(self, county: Label) -> Text {
     }
   }
 
+  report + @links(county)
+}
+
+// What a careless check prints. It sorts a district's precincts by their labels, not their borders.
+pub fn Grid.made_up_report(self, county: Label, labels: [Bool]) -> Text {
+  var report = ""
+  own = @all().filter(n => @cells[n].county == county)
+  for (district, _), ids in own.group_by(n => (@cells[n].district, labels[n])) {
+    report.add("fragment d{district} {names(ids)}\n")
+  }
+
+  report + @links(county)
+}
+
+// Whether that report puts two touching precincts of a district in different fragments.
+pub fn Grid.parts_neighbors(self, county: Label, labels: [Bool]) -> Bool {
+  own = @all().filter(n => @cells[n].county == county)
+  own.any(a => own.any(b => touches(a, b) and @cells[a] == @cells[b] and labels[a] != labels[b]))
+}
+
+fn Grid.links(self, county: Label) -> Text {
+  var report = ""
   for near, cell in @cells {
     for far, other in @cells {
       if cell.county == county and other.county != county and touches(near, far) {

@@ -1,6 +1,6 @@
 // These tests run the real main on a simulated machine, with fake checkers.
 import exec { Script }
-import server/scenarios { CommandResult, run_command, start_command }
+import server/scenarios { CommandResult, run_command, start_command, write_file }
 import ./grids { Grid }
 
 const files = "--adjacency map --plan plan"
@@ -63,6 +63,9 @@ test "a bad file or option is refused before any check starts" with scenarios {
     expect run_command("{files} check") == refusal(`"plan": precinct b has no district`)
     expect run_command("--adjacency plan --plan map check")
       == refusal(`"map", line 1: expected a precinct and its district`)
+    write_file("typo", "a Ash\nb Birch z\n")
+    expect run_command("--adjacency typo --plan plan check")
+      == refusal(`"typo", line 2: neighbor z has no line of its own`)
     expect run_command("--adjacency x --plan plan check")
       == refusal("\"x\": no such file or folder")
     for (options, message) in [

@@ -77,3 +77,30 @@ test "stitching agrees with a flood fill of the whole state" (grid: Grid, broken
     }
   }
 }
+
+test "whatever fragments the checks make up, no connected area is called split" (
+  grid: Grid,
+  labels: [Bool; 12],
+) {
+  map = inputs.read_map(grid.adjacency(), grid.plan())
+  var found = Findings.new(map)
+  for id, county in grid.counties() {
+    for line in grid.made_up_report(county, labels).lines() {
+      found.accept(id, protocol.parse_line(line))
+    }
+
+    _ = found.end(id, :succeeded)
+  }
+
+  for id, verdict in verdicts(found) {
+    members = grid.members(grid.districts()[id])
+    is_doubtful = members.any(n => grid.parts_neighbors(grid.cells[n].county, labels))
+    expect (verdict is :unknown(_)) == is_doubtful
+    if verdict is :split(pieces) {
+      expect pieces.flat_map(piece => piece.map(n => Int(n))).sorted() == members
+      for area in grids.areas(members) {
+        expect pieces.count(piece => piece.any(n => area.has(n))) == 1
+      }
+    }
+  }
+}
