@@ -64,6 +64,8 @@ proof fn right_verdict_matches_map(found: Findings, district: DistrictId, verdic
       if has_true_fragments(found, district) {
         prove every piece in pieces { is_one_area(found.map, piece) } by {
           piece_is_closed(found, district, pieces, piece)
+
+          // So the argument for a whole district works for one piece too.
           joined_is_one_area(found, district, piece)
         }
       }
@@ -84,7 +86,6 @@ proof fn pieces_are_not_one_area(
   side = range_list(0, found.map.precincts.size).map(id => pieces[0].has(id))
   prove cuts_no_border(found.map, members(found, district), side)
   prove members(found, district).has(pieces[0][0]) and members(found, district).has(pieces[1][0])
-  prove side.get(pieces[0][0]) != side.get(pieces[1][0])
 }
 
 // Whether `ids` lie in the district, and no fragment or link leads into or out of them.

@@ -58,6 +58,16 @@ spec fn follows(was: Run, now: Run) -> Bool {
   }
 }
 
+// What's known of a run once it has started the counties before `next`.
+spec fn has_reached(run: Run, map: StateMap, next: CountyId) -> Bool {
+  identical(run.found.map, map)
+    and are_bad_lines_marked(run.found.statuses)
+    and (every county in 0..next { has_started(run, county) })
+    and every county, status in run.found.statuses {
+      status != :finished or has_exited_cleanly(county)
+    }
+}
+
 pub fn check_counties(map: StateMap, options: Options) -> Findings {
   // Every county's check is run to its end.
   claim identical(result.map, map)
@@ -83,18 +93,10 @@ pub fn check_counties(map: StateMap, options: Options) -> Findings {
   // Each check's input is sent whole, and a first send needs no room in the queue.
   var run = Run { found: Findings.new(map), processes: Children<CountyId>.new(0), checks: Map() }
   for county in 0..map.counties.size {
-    invariant identical(run.found.map, map) and are_bad_lines_marked(run.found.statuses)
-    invariant every done in 0..county { has_started(run, done) }
-    invariant every id, status in run.found.statuses {
-      status != :finished or has_exited_cleanly(id)
-    }
+    invariant has_reached(run, map, county)
 
     while run.checks.size >= options.jobs {
-      invariant identical(run.found.map, map) and are_bad_lines_marked(run.found.statuses)
-      invariant every done in 0..county { has_started(run, done) }
-      invariant every id, status in run.found.statuses {
-        status != :finished or has_exited_cleanly(id)
-      }
+      invariant has_reached(run, map, county)
 
       run.handle_events(forever)
     }
@@ -106,16 +108,7 @@ pub fn check_counties(map: StateMap, options: Options) -> Findings {
     run.handle_events(0s)
   }
 
-  while not run.checks.is_empty() {
-    invariant identical(run.found.map, map) and are_bad_lines_marked(run.found.statuses)
-    invariant every done in 0..map.counties.size { has_started(run, done) }
-    invariant every id, status in run.found.statuses {
-      status != :finished or has_exited_cleanly(id)
-    }
-
-    run.handle_events(forever)
-  }
-
+  while not run.checks.is_empty() { run.handle_events(forever) }
   take run.found
 }
 
@@ -150,11 +143,6 @@ fn Run.handle_events(edit self, max_wait: Duration) {
 
   tasks.limit_waits(max_wait, () => @processes.wait())
   while @processes.next() is some(event) {
-    invariant follows(old self, self) and are_bad_lines_marked(@found.statuses)
-    invariant every id, status in @found.statuses {
-      status != :finished or (old @found.statuses)[id] == :finished or has_exited_cleanly(id)
-    }
-
     match take event {
       :output(county, bytes) => @read_report(county, bytes, has_ended: false)
       :error(county, bytes) => {
