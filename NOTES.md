@@ -13,7 +13,7 @@
 3. Every precinct in a finished county lies in exactly one fragment.
 4. A fragment always belongs to the district of its precincts.
 5. A line from a check is accepted only if every precinct that it names belongs to that county.
-6. A split district's pieces are really separate, and list each of its precincts once.
+6. A split district's pieces are really separate, whatever the checker prints: no border leads from one to another. They list each of its precincts once.
 7. A slow check is stopped at its deadline, and leaves no process behind.
 
 ## Other rules
