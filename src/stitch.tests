@@ -7,7 +7,10 @@ fn judge_reports(adjacency: Str, plan: Str, reports: [Str]) -> List<Verdict> {
   map = inputs.read_map(adjacency, plan)
   var found = Findings.new(map)
   for county, report in reports {
-    for line in report.lines() { found.accept(county, protocol.parse_line(line)) }
+    for line in report.lines() {
+      found.accept(county, protocol.parse_line(line)) catch _ {}
+    }
+
     _ = found.end(county, :succeeded)
   }
 
@@ -41,8 +44,10 @@ test "a check that parts two touching precincts can't get a district called spli
     == [:unknown([0])]
 }
 
-test "a check is believed when it says that a fragment is connected" {
-  expect judge_reports("a1 A\na2 A", "a1 1\na2 1", ["fragment 1 a1 a2"]) == [:contiguous]
+test "a check that lumps separate areas together can't get a district called contiguous" {
+  expect judge_reports("a1 A\na2 A", "a1 1\na2 1", ["fragment 1 a1 a2"]) == [:unknown([0])]
+  expect judge_reports("a X b\nb X c\nc X", "a 1\nb 2\nc 1", ["fragment 1 a c\nfragment 2 b"])
+    == [:unknown([0]), :unknown([0])]
 }
 
 test "a county that was never checked leaves its districts unknown" {
