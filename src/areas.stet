@@ -37,16 +37,14 @@ spec fn has_true_fragments(found: Findings, district: DistrictId) -> Bool {
   }
 }
 
-// Whatever the checks reported, a district that's called split really is. If its fragments are
-// true, it's called contiguous exactly when it is, and each piece of a split one is connected.
+// Whatever the checks reported, a district that gets an answer is called contiguous exactly when it
+// is, and each piece of a split one is connected.
 spec fn matches_map(found: Findings, district: DistrictId, verdict: Verdict) -> Bool {
   is_whole = is_one_area(found.map, members(found, district))
-  is_honest = has_true_fragments(found, district)
   match verdict {
     :unknown(_) => not is_finished(found, district)
-    :contiguous => is_whole or not is_honest
-    :split(pieces) =>
-      not is_whole and (not is_honest or every piece in pieces { is_one_area(found.map, piece) })
+    :contiguous => is_whole
+    :split(pieces) => not is_whole and every piece in pieces { is_one_area(found.map, piece) }
   }
 }
 

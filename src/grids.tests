@@ -56,21 +56,25 @@ pub fn Grid.report(self, county: Label) -> Text {
   report + @links(county)
 }
 
-// What a careless check prints. It sorts a district's precincts by their labels, not their borders.
+// A careless check sorts a district's precincts by their labels, and not by their borders.
+fn Grid.made_up_fragments(self, county: Label, labels: [Bool]) -> List<List<Int>> {
+  own = @all().filter(n => @cells[n].county == county)
+  own.group_by(n => (@cells[n].district, labels[n])).values()
+}
+
 pub fn Grid.made_up_report(self, county: Label, labels: [Bool]) -> Text {
   var report = ""
-  own = @all().filter(n => @cells[n].county == county)
-  for (district, _), ids in own.group_by(n => (@cells[n].district, labels[n])) {
-    report.add("fragment d{district} {names(ids)}\n")
+  for ids in @made_up_fragments(county, labels) {
+    report.add("fragment d{@cells[ids[0]].district} {names(ids)}\n")
   }
 
   report + @links(county)
 }
 
-// Whether that report puts two touching precincts of a district in different fragments.
-pub fn Grid.parts_neighbors(self, county: Label, labels: [Bool]) -> Bool {
-  own = @all().filter(n => @cells[n].county == county)
-  own.any(a => own.any(b => touches(a, b) and @cells[a] == @cells[b] and labels[a] != labels[b]))
+// Whether that report happens to be right.
+pub fn Grid.has_true_fragments(self, county: Label, labels: [Bool]) -> Bool {
+  @made_up_fragments(county, labels)
+    .all(ids => areas(@all().filter(n => @cells[n] == @cells[ids[0]])).has(ids))
 }
 
 fn Grid.links(self, county: Label) -> Text {

@@ -83,7 +83,7 @@ test "stitching agrees with a flood fill of the whole state" (grid: Grid, broken
   }
 }
 
-test "whatever fragments the checks make up, no connected area is called split" (
+test "whatever fragments the checks make up, a district gets the right answer or none" (
   grid: Grid,
   labels: [Bool; 12],
 ) {
@@ -91,7 +91,7 @@ test "whatever fragments the checks make up, no connected area is called split" 
   var found = Findings.new(map)
   for id, county in grid.counties() {
     for line in grid.made_up_report(county, labels).lines() {
-      found.accept(id, protocol.parse_line(line))
+      found.accept(id, protocol.parse_line(line)) catch _ {}
     }
 
     _ = found.end(id, :succeeded)
@@ -99,13 +99,13 @@ test "whatever fragments the checks make up, no connected area is called split" 
 
   for id, verdict in verdicts(found) {
     members = grid.members(grid.districts()[id])
-    is_doubtful = members.any(n => grid.parts_neighbors(grid.cells[n].county, labels))
-    expect (verdict is :unknown(_)) == is_doubtful
-    if verdict is :split(pieces) {
-      expect pieces.flat_map(piece => piece.map(n => Int(n))).sorted() == members
-      for area in grids.areas(members) {
-        expect pieces.count(piece => piece.any(n => area.has(n))) == 1
-      }
+    areas = grids.areas(members)
+    if members.any(n => not grid.has_true_fragments(grid.cells[n].county, labels)) {
+      expect verdict is :unknown(_)
+    } else if areas.size == 1 {
+      expect verdict == :contiguous
+    } else {
+      expect verdict is :split(pieces) and "{pieces}" == "{areas}"
     }
   }
 }
