@@ -4,11 +4,11 @@
 
 1. **How does a check report a link, if a line may name only its own county's precincts?** SPEC.md asks for both, but the far end of a link is always in another county. The rule about lines is kept to the letter: a link names the precinct at this end and the *county* at the other, and the adjacency file says which precincts it touches there. A line that names the far precinct is rejected.
 2. **Does one rejected line spoil its county?** Here it does. It counts as output that can't be read, even if the other lines would make a whole report.
-3. **Is a check believed about which precincts connect inside its county?** Only in part. It's believed that each fragment is connected, since that's the job SPEC.md gives it. So a checker that puts two separate areas of a district in one fragment can get that district called contiguous, or two of its pieces listed as one. It isn't believed that two precincts of a district are apart if the adjacency file says that they touch, since a split district's pieces have to be separate. That report can't be read, and the county's districts are unknown. So a border that shouldn't count has to be left out of the adjacency file.
+3. **May a check disagree with the adjacency file about what's connected inside its county?** SPEC.md gives it the job of finding the fragments, and doesn't say whether it's believed. Here it isn't: a fragment that isn't connected, or two of one district that touch, make the county's districts unknown. So no checker can cause a wrong verdict, but none can apply a rule of its own either, such as joining an island to its shore. That has to be done in the adjacency file. The alternative is to believe the checker, and risk a split district being called contiguous.
 
 ## Rules that must always hold
 
-1. A district is called contiguous only if links across county lines merge all of its fragments into one group.
+1. A district is called contiguous only if links across county lines merge all of its fragments into one group, and only if it's really connected, whatever the checker prints.
 2. If a county that holds part of a district failed, timed out or sent output that can't be read, the district is unknown. Every other district gets an answer.
 3. Every precinct in a finished county lies in exactly one fragment.
 4. A fragment always belongs to the district of its precincts.

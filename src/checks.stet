@@ -260,6 +260,7 @@ fn describe_rejection(rejection: Rejection) -> Text {
     :not_in_county(name) => "precinct {name} isn't in this county"
     :other_district(name) => "precinct {name} is in another district"
     :repeated(name) => "precinct {name} is already in a fragment"
+    :cut_off(name) => "precinct {name} isn't connected to the first one in its fragment"
     :no_such_link => "the adjacency file has no such link"
   }
 }

@@ -1,6 +1,6 @@
 // What the county checks have reported so far. Only lines that agree with the map get in.
 import ./protocol { Line }
-import ./state_map { CountyId, PrecinctId, StateMap }
+import ./state_map { CountyId, PrecinctId, StateMap, is_one_area }
 
 pub table Status | description: Str {
   pending        | "wasn't checked"
@@ -19,6 +19,7 @@ pub type Rejection =
   | not_in_county(Text)
   | other_district(Text)
   | repeated(Text)
+  | cut_off(Text)
   | no_such_link
 
 // What a report left out.
@@ -48,11 +49,31 @@ pub type Findings {
     }
   }
 
+  // The district's own borders lead from each precinct to the one that its fragment is known by.
+  claim every id, fragment in @fragment_of {
+    if fragment is some(first) { are_connected(@map, id, first) }
+  }
+
   // A finished county has reported a fragment for every precinct, and all of its links. No two of
   // its fragments of one district touch.
   claim every id, precinct in @map.precincts {
     if @statuses[precinct.county] == :finished { is_reported(@map, @fragment_of, @links, id) }
   }
+
+pub spec fn are_connected(map: StateMap, a: PrecinctId, b: PrecinctId) -> Bool {
+  every side: List<Bool> {
+    if cuts_no_district(map, side) { side.get(a) == side.get(b) }
+  }
+}
+
+// Whether this division of the state leaves any two precincts of a district that touch on one side.
+pub spec fn cuts_no_district(map: StateMap, side: [Bool]) -> Bool {
+  side.size == map.precincts.size and every a, near in map.precincts {
+    every b in near.neighbors {
+      if map.precincts[b].district == near.district { side[a] == side[b] }
+    }
+  }
+}
 
 pub spec fn is_reported(
   map: StateMap,
@@ -84,7 +105,7 @@ spec fn is_assigned_to(map: StateMap, name: Str, district: Str) -> Bool {
 
 // Whether the names are those of this county's precincts in this district, and none is repeated or
 // already in a fragment.
-spec fn is_valid_fragment(found: Findings, county: CountyId, district: Str, names: [Str]) -> Bool {
+spec fn are_available(found: Findings, county: CountyId, district: Str, names: [Str]) -> Bool {
   (every name in names {
     belongs_to(found.map, name, county)
       and is_assigned_to(found.map, name, district)
@@ -93,6 +114,11 @@ spec fn is_valid_fragment(found: Findings, county: CountyId, district: Str, name
     and every i in 0..names.size {
       every j in 0..i { names[i] != names[j] }
     }
+}
+
+spec fn is_valid_fragment(found: Findings, county: CountyId, district: Str, names: [Str]) -> Bool {
+  are_available(found, county, district, names)
+    and is_one_area(found.map, names.map(name => found.map.ids[name]))
 }
 
 // Whether the name is that of a precinct of this county, which touches the other county.
@@ -232,13 +258,17 @@ fn Findings.fragment_members(
     }
   }
 
+  claim if succeeds {
+    every id in result { are_connected(@map, id, result[0]) }
+  }
+
   var members = List<PrecinctId>(), seen = Set<PrecinctId>()
   for at, name in names {
     invariant members.size == at
       and every done in 0..at { @map.ids.get(names[done]) == members[done] }
 
     invariant every id: PrecinctId { seen.has(id) == members.has(id) }
-    invariant is_valid_fragment(self, county, district, names[..at])
+    invariant are_available(self, county, district, names[..at])
 
     id = @own_precinct(county, name)
     if @map.districts[@map.precincts[id].district].name != district {
@@ -250,6 +280,7 @@ fn Findings.fragment_members(
     members.push(id)
   }
 
+  if @map.find_cut_off(members) is some(id) { fail Rejection.cut_off(@map.precincts[id].name) }
   members
 }
 

@@ -53,6 +53,18 @@ test "a line that disagrees with the map is rejected" {
     == :no_such_link
 }
 
+test "a fragment has to be connected by borders between its own precincts" {
+  // a1 - a2 - a3 - b1 - a4, all in one district.
+  map = inputs.read_map(
+    "a1 Ash a2\na2 Ash a3\na3 Ash b1\nb1 Birch a4\na4 Ash\n",
+    "a1 1\na2 1\na3 1\nb1 1\na4 1\n",
+  )
+  var findings = Findings.new(map)
+  expect findings.send(ash, "fragment 1 a1 a3") fails :cut_off("a3")
+  expect findings.send(ash, "fragment 1 a3 a2 a4 a1") fails :cut_off("a4")
+  findings.send(ash, "fragment 1 a1 a3 a2")
+}
+
 test "a rejected line spoils its county, even if the rest of the report is whole" {
   map = sample_map()
   var findings = Findings.new(map)

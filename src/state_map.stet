@@ -26,9 +26,7 @@ pub type StateMap {
   claim every id, precinct in @precincts { @ids.get(precinct.name) == id }
   claim has_unique_names(@counties) and has_unique_names(@districts)
 
-  claim every precinct in @precincts {
-    every neighbor in precinct.neighbors { neighbor < @precincts.size }
-  }
+  claim has_mutual_borders(@precincts)
 
   // A county or a district lists all of its own precincts, and no others.
   claim every id, precinct in @precincts {
@@ -44,6 +42,14 @@ pub type StateMap {
     every id in region.precincts { id < @precincts.size and @precincts[id].district == district }
   }
   claim every region in @districts { has_no_repeats(region.precincts) }
+
+pub spec fn has_mutual_borders(precincts: [Precinct]) -> Bool {
+  every id, precinct in precincts {
+    every neighbor in precinct.neighbors {
+      neighbor < precincts.size and precincts[neighbor].neighbors.has(id)
+    }
+  }
+}
 
 pub spec fn has_no_repeats(ids: [Size]) -> Bool { ids.all_distinct(id => id) }
 
@@ -62,7 +68,7 @@ pub fn StateMap.new(
   county_names: Set<Text>,
   district_names: Set<Text>,
 ) -> StateMap {
-  require precincts.all(precinct => precinct.neighbors.all(neighbor => neighbor < precincts.size))
+  proved require has_mutual_borders(precincts)
   proved require every i, a in precincts {
     every j, b in precincts { i == j or a.name != b.name }
   }
@@ -90,4 +96,73 @@ fn regions(names: Set<Text>, region_of: [Size]) -> List<Region> {
   var all = names.keys().map(name => Region { name, precincts: [] })
   for id, at in region_of { all[at].precincts.push(id) }
   all
+}
+
+// Whether the map's borders connect these precincts, with no detour through others. That's so if
+// they all fall on one side of any division that cuts no border between two of them.
+pub spec fn is_one_area(map: StateMap, ids: [PrecinctId]) -> Bool {
+  every side: List<Bool> {
+    if cuts_no_border(map, ids, side) {
+      every a in ids {
+        every b in ids { side.get(a) == side.get(b) }
+      }
+    }
+  }
+}
+
+pub spec fn cuts_no_border(map: StateMap, ids: [PrecinctId], side: [Bool]) -> Bool {
+  side.size == map.precincts.size and every a in ids {
+    every b in ids {
+      if a < side.size and map.precincts[a].neighbors.has(b) { side.get(a) == side.get(b) }
+    }
+  }
+}
+
+// Returns one of these precincts that borders between them don't connect to the first.
+pub fn StateMap.find_cut_off(self, ids: [PrecinctId]) -> PrecinctId? {
+  proved require every id in ids { id < @precincts.size }
+  claim (result is none) == is_one_area(self, ids)
+
+  first = try ids.first()
+  var unreached = Set.of(ids), frontier: List<PrecinctId> = [first]
+  _ = unreached.swap_remove(first)
+  while frontier.pop() is some(id) {
+    invariant is_flooding(self, ids, unreached, frontier)
+
+    for at, neighbor in @precincts[id].neighbors {
+      invariant is_flooding(self, ids, unreached, frontier + [id])
+      invariant every done in @precincts[id].neighbors[..at] { not unreached.has(done) }
+
+      if unreached.swap_remove(neighbor) { frontier.push(neighbor) }
+    }
+  }
+
+  // What's left is cut off, since dividing it from the rest cuts no border.
+  spec side = range_list(0, @precincts.size).map(id => unreached.has(id))
+  prove cuts_no_border(self, ids, side)
+  ids.first_where(id => unreached.has(id))
+}
+
+// Whatever has been reached is connected to the first precinct, and only the frontier touches what
+// hasn't.
+spec fn is_flooding(
+  map: StateMap,
+  ids: [PrecinctId],
+  unreached: Set<PrecinctId>,
+  frontier: [PrecinctId],
+) -> Bool {
+  ids.size > 0
+    and not unreached.has(ids[0])
+    and (every id in unreached { ids.has(id) })
+    and (every id in frontier { ids.has(id) and not unreached.has(id) })
+    and (every id in ids {
+      id < map.precincts.size and every neighbor in map.precincts[id].neighbors {
+        unreached.has(id) or frontier.has(id) or not unreached.has(neighbor)
+      }
+    })
+    and every side: List<Bool> {
+      if cuts_no_border(map, ids, side) {
+        every id in ids { unreached.has(id) or side.get(id) == side.get(ids[0]) }
+      }
+    }
 }

@@ -3,7 +3,9 @@ part areas
 
 import graph
 import ./findings { Findings }
-import ./state_map { CountyId, DistrictId, PrecinctId, StateMap, has_no_repeats }
+import ./state_map {
+  CountyId, DistrictId, PrecinctId, StateMap, cuts_no_border, has_no_repeats, is_one_area,
+}
 
 pub type Verdict =
   | contiguous

@@ -91,5 +91,12 @@ kill "$program"
 expect_exit 143 wait "$program"
 expect_gone
 
+# A checker can't get a split district called contiguous.
+printf 'a X b\nb X c\nc X\n' > row
+printf 'a 1\nb 2\nc 1\n' > stripes
+expect_exit 3 "$PROGRAM" --adjacency row --plan stripes printf 'fragment 1 a c\nfragment 2 b\n'
+expect_text out 'district 1: unknown'
+expect_text err "precinct c isn't connected to the first one in its fragment"
+
 expect_exit 3 stitch ./no-such-checker
 expect_text err "the checker didn't start"
