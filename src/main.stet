@@ -4,7 +4,9 @@ import cores
 import exec
 import io
 import ./checks
+import ./findings { Findings }
 import ./inputs
+import ./state_map { StateMap }
 import ./stitch
 import ./summary
 
@@ -39,6 +41,14 @@ fn report_invalid(options: Options, mistake: inputs.InvalidInput) -> u8 {
   io.report(2, "county-stitch: {place}: {mistake.message}")
 }
 
+fn run_checks(map: StateMap, options: checks.Options) -> Findings {
+  // These block until their reader is ready, and meanwhile no check would be read or stopped.
+  claim never uses Log
+  claim never uses Stdout
+
+  checks.check_counties(map, options)
+}
+
 fn main() -> u8 {
   // What's printed, and the exit code, come from the verdicts on what the checks reported.
   claim before io.write_stdout(output) {
@@ -62,7 +72,7 @@ fn main() -> u8 {
     }
   }
 
-  found = checks.check_counties(map, checks.Options {
+  found = run_checks(map, checks.Options {
     checker: exec.any_program(options.checker.setting(), options.arguments.texts()),
     jobs: options.jobs else cores.count(),
     timeout: options.timeout,
