@@ -26,5 +26,6 @@
 - A check that exits with 0 but leaves a process running has failed, and that process is killed.
 - A check is stopped early after 20 rejected lines, or at a line that's over 64 KiB longer than its whole input.
 - A county with a rejected line is listed as unreadable, even if its check then fails or times out. The log has both.
+- A log that isn't being read holds up the printing of the results, but never the checks or their deadlines.
 - The last 500 bytes of a check's standard error are logged when it ends.
 - Control characters in names are replaced in the results, so that a plan can't disguise a verdict on a terminal.

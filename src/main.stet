@@ -3,6 +3,8 @@ import cli
 import cores
 import exec
 import io
+import tasks
+import ./backlog { Backlog }
 import ./checks
 import ./findings { Findings }
 import ./inputs
@@ -41,12 +43,20 @@ fn report_invalid(options: Options, mistake: inputs.InvalidInput) -> u8 {
   io.report(2, "county-stitch: {place}: {mistake.message}")
 }
 
-fn run_checks(map: StateMap, options: checks.Options) -> Findings {
-  // These block until their reader is ready, and meanwhile no check would be read or stopped.
-  claim never uses Log
-  claim never uses Stdout
-
-  checks.check_counties(map, options)
+// Also returns any lines that are left to log. The real Log and Stdout have to stay off this list,
+// since they block until their reader is ready, and meanwhile no check would be read or stopped.
+fn run_checks(map: StateMap, options: checks.Options) -> (Findings, List<LogLine>)
+    uses programs, tasks, Clock, Exec.standard_stream, Log.implement {
+  with Backlog = backlog.new() {
+    tasks.all(
+      () => {
+        found = with Log = backlog.Logger {} { checks.check_counties(map, options) }
+        backlog.close()
+        found
+      },
+      () => backlog.write_out(),
+    )
+  }
 }
 
 fn main() -> u8 {
@@ -72,12 +82,13 @@ fn main() -> u8 {
     }
   }
 
-  found = run_checks(map, checks.Options {
+  (found, unlogged) = run_checks(map, checks.Options {
     checker: exec.any_program(options.checker.setting(), options.arguments.texts()),
     jobs: options.jobs else cores.count(),
     timeout: options.timeout,
   })
 
+  for line in unlogged { Log.line(line) }
   verdicts = stitch.verdicts(found)
   io.write_stdout(summary.text(found, verdicts)) catch e {
     return io.report(4, "county-stitch: the results weren't all written: {e}")
