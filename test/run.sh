@@ -67,6 +67,13 @@ expect_cedar 60s 'grep -v ^border | awk -f check.awk' "$unreadable" 'c1 and c2 t
 expect_cedar 60s yes "$unreadable" 'line=20'
 expect_cedar 60s 'cat /dev/zero' "$unreadable" 'too long'
 
+# Python's multiprocessing starts a helper that ends just after its parent. That's no failure.
+expect_exit 1 stitch python3 -c '
+import multiprocessing, subprocess
+with multiprocessing.get_context("spawn").Pool(1) as pool:
+    pool.map(abs, [1])
+subprocess.run(["awk", "-f", "check.awk"])'
+
 # The deadline holds however much a check prints.
 expect_cedar 3s 'yes "" & yes >&2' 'timed out' 'check timed out county="Cedar"'
 
