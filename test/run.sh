@@ -74,6 +74,17 @@ with multiprocessing.get_context("spawn").Pool(1) as pool:
     pool.map(abs, [1])
 subprocess.run(["awk", "-f", "check.awk"])'
 
+# Wherever such a helper runs and whatever it holds, all that it prints counts as the check's.
+session='python3 -c "import os, time; os.setsid(); time.sleep(0.1)"'
+for helper in true 'sleep 0.01' 'sleep 0.3' "$session"; do
+  for streams in '' '> /dev/null' '> /dev/null 2>&1'; do
+    expect_exit 1 stitch sh -c "awk -f check.awk; $helper $streams &"
+  done
+
+  expect_exit 1 stitch sh -c "report=\$(awk -f check.awk); ($helper; echo \"\$report\") &"
+  expect_cedar 60s "awk -f check.awk; ($helper; echo oops) & :" "$unreadable" 'line rejected'
+done
+
 # The deadline holds however much a check prints.
 expect_cedar 3s 'yes "" & yes >&2' 'timed out' 'check timed out county="Cedar"'
 
