@@ -23,7 +23,7 @@
 - Names are compared exactly, so `1` and `01` are different districts. Blank lines are skipped everywhere, and there are no comments or headers.
 - Districts are printed in the order that the plan first names them. Pieces and their precincts follow the order of the adjacency file.
 - A deadline counts from that county's own start. A check that reaches it is killed with no grace period, and isn't retried.
-- A check that exits with 0 but leaves a process running has failed, and that process is killed.
+- After a check exits, the processes that it started get 2 seconds to end, within its deadline, and what they print is part of its report. If one is still running then, it's killed, and the check has failed.
 - A check is stopped early after 20 rejected lines, or at a line that's over 64 KiB longer than its whole input.
 - A county with a rejected line is listed as unreadable, even if its check then fails or times out. The log has both.
 - A log that isn't being read holds up the printing of the results, but never the checks or their deadlines.

@@ -19,6 +19,9 @@ const line_slack_bytes = 1 << 16
 // How much of the end of a check's standard error is logged.
 const error_tail_bytes = 500
 
+// A checker's helpers, such as a `tee` or Python's resource tracker, end only once it has exited.
+const helper_exit_time = 2s
+
 // A check that's running.
 type Check {
   lines: streams.LineReader,
@@ -81,7 +84,7 @@ pub fn check_counties(map: StateMap, options: Options) -> Findings {
   claim are_bad_lines_marked(result.statuses)
 
   // Each check gets the deadline, and is started so that its own children are killed with it.
-  claim before exec.start(_, start) { start.group == :tree(0s) }
+  claim before exec.start(_, start) { start.group == :tree(helper_exit_time) }
   claim before Children<CountyId>.add(_, _, _, timeout, stop) {
     timeout == options.timeout and stop == exec.StopOptions {}
   }
@@ -121,7 +124,7 @@ fn Run.start(edit self, county: CountyId, options: Options) {
     input: :pipe,
     output: :pipe,
     error: :pipe,
-    group: :tree(0s),  // A checker may be a script, whose own children have to stop with it.
+    group: :tree(helper_exit_time),  // A checker's own children have to stop with it.
     env: [exec.Variable { name: "COUNTY", value: name }],
   }
 
