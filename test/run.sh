@@ -116,5 +116,14 @@ expect_exit 3 "$PROGRAM" --adjacency row --plan stripes printf 'fragment 1 a c\n
 expect_text out 'district 1: unknown'
 expect_text err "precinct c isn't connected to the first one in its fragment"
 
+# Asks for 40 checks at once, with a limit on open files that has room for fewer.
+seq 40 | awk '{ print "p" $1, "c" $1 }' > islands
+stitch_with_few_files() (
+  ulimit -n "$1"
+  "$PROGRAM" --adjacency islands --plan islands --jobs 40 sh -c 'sleep 0.05; awk -f check.awk'
+)
+
+expect_exit 0 stitch_with_few_files 40
+
 expect_exit 3 stitch ./no-such-checker
 expect_text err "the checker didn't start"
