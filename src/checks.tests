@@ -1,7 +1,8 @@
 // These tests use fake checkers and simulated time.
 import exec { FakeExec, FakeStreams, Script, Scripts }
 import sim
-import system { FakeLog }
+import system { FakeLog, FsError }
+import tasks
 import ./findings { Status }
 import ./inputs
 
@@ -75,6 +76,25 @@ test "a check that exits with an error fails, and the end of its errors is logge
 
 test "a check that can't start fails" {
   expect check_three(Script { runnable: false }) == [:failed, :finished, :finished]
+}
+
+test "a county that the system has no room for waits, unless there's nothing to wait for" {
+  shortage = each(FsError.too_many, FsError.busy)
+  (jobs, refusals, cedar) = each(
+    (2, 1, Status.finished),  // Ash is still running, and Cedar starts when it ends.
+    (2, 2, Status.failed),
+    (1, 1, Status.failed),
+  )
+  refuse_cedar = if jobs == 1 { 8.5s } else { 0.5s }  // This is while Birch runs.
+  (statuses, _) = tasks.all(
+    () => check_three(prints(ash_report, 8s), jobs),
+    () => {
+      _ = tasks.sleep(refuse_cedar)
+      for _ in 0..refusals { Exec.spawn.answer_next(:failed(shortage)) }
+    },
+  )
+
+  expect statuses == [:finished, :finished, cedar]
 }
 
 test "each rejected line is logged, and spoils only the county that sent it" {

@@ -123,7 +123,8 @@ stitch_with_few_files() (
   "$PROGRAM" --adjacency islands --plan islands --jobs 40 sh -c 'sleep 0.05; awk -f check.awk'
 )
 
-expect_exit 0 stitch_with_few_files 40
+# A start opens several files, and any one of them may be the one too many.
+for limit in 32 33 34 35 36 37 40; do expect_exit 0 stitch_with_few_files "$limit"; done
 
 expect_exit 3 stitch ./no-such-checker
 expect_text err "the checker didn't start"
