@@ -22,6 +22,7 @@
 - The inputs are refused, before any check starts, if there are no precincts, if a precinct is listed twice in a file, if a neighbor has no line of its own, or if the two files don't have the same precincts.
 - Names are compared exactly, so `1` and `01` are different districts. Blank lines are skipped everywhere, and there are no comments or headers.
 - Districts are printed in the order that the plan first names them. Pieces and their precincts follow the order of the adjacency file.
+- If the system has too few files or processes to start another check, fewer run at once from then on, and the log says so. A county fails for that only if no other check is running.
 - A deadline counts from that county's own start. A check that reaches it is killed with no grace period, and isn't retried.
 - After a check exits, the processes that it started get 2 seconds to end, within its deadline, and what they print is part of its report. If one is still running then, it's killed, and the check has failed.
 - A check is stopped early after 20 rejected lines, or at a line that's over 64 KiB longer than its whole input.

@@ -95,16 +95,22 @@ pub fn check_counties(map: StateMap, options: Options) -> Findings {
 
   // Each check's input is sent whole, and a first send needs no room in the queue.
   var run = Run { found: Findings.new(map), processes: Children<CountyId>.new(0), checks: Map() }
-  for county in 0..map.counties.size {
-    invariant has_reached(run, map, county)
+  var county = 0, jobs = options.jobs
+  while county < map.counties.size {
+    invariant has_reached(run, map, county) and 0 < jobs <= options.jobs
 
-    while run.checks.size >= options.jobs {
-      invariant has_reached(run, map, county)
-
+    if run.checks.size >= jobs {
       run.handle_events(forever)
+      continue
     }
 
-    run.start(county, options)
+    if not run.start(county, options) {
+      jobs = run.checks.size
+      logging.warn("the system has no room for more checks", [("jobs", "{jobs}")])
+      continue
+    }
+
+    county += 1
 
     // Starting hundreds of checks takes a while, and the first ones mustn't spend their time
     // waiting for their input.
@@ -115,11 +121,12 @@ pub fn check_counties(map: StateMap, options: Options) -> Findings {
   take run.found
 }
 
-fn Run.start(edit self, county: CountyId, options: Options) {
-  claim identical(@found, old @found) and follows(old self, self) and @checks.has(county)
+// Returns false if the county has to wait for a running check to free some files or processes.
+fn Run.start(edit self, county: CountyId, options: Options) -> Bool {
+  claim identical(@found, old @found) and follows(old self, self)
+  claim if result { @checks.has(county) } else { 0 < @checks.size == (old @checks).size }
 
   name = @found.map.counties[county].name
-  logging.info("check started", [("county", "{name}")])
   start = exec.Start {
     input: :pipe,
     output: :pipe,
@@ -129,13 +136,18 @@ fn Run.start(edit self, county: CountyId, options: Options) {
   }
 
   input = protocol.county_input(@found.map, county)
-  is_new = @processes.add(county, exec.start(options.checker, start), timeout: options.timeout)
+  started = exec.start(options.checker, start)
+  if started is :failed(:too_many | :busy) and not @checks.is_empty() { return false }
+
+  logging.info("check started", [("county", "{name}")])
+  is_new = @processes.add(county, started, timeout: options.timeout)
   if not is_new { panic("each county is started once") }
 
   // If the check didn't start, this is refused, and its `exited` event says why.
   _ = @processes.send(county, input)
   @processes.close(county)
   @checks[county] = Check { lines: streams.LineReader.new_fail_fast(input.size + line_slack_bytes) }
+  true
 }
 
 fn Run.handle_events(edit self, max_wait: Duration) {
