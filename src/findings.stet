@@ -1,4 +1,5 @@
 // What the county checks have reported so far. Only lines that agree with the map get in.
+import cost
 import ./protocol { Line }
 import ./state_map { CountyId, PrecinctId, StateMap, is_one_area }
 
@@ -294,6 +295,9 @@ fn put_in_one_fragment(edit fragment_of: List<PrecinctId?>, members: [PrecinctId
 }
 
 fn Findings.real_link(self, county: CountyId, name: Str, far_name: Str) -> (PrecinctId, CountyId) {
+  // A report may have a link for every crossing, so the work for one mustn't grow with the map.
+  claim cost.steps() <= 4 * (name.size + far_name.size) + 20
+
   claim succeeds == is_valid_link(@map, county, name, far_name)
   claim if succeeds {
     @map.ids.get(name) == result.0 and @map.counties.get(result.1)?.name == far_name
