@@ -36,7 +36,10 @@ pub type Findings {
   // be in two.
   pub readonly fragment_of: List<PrecinctId?>,
   pub readonly links: Set<(PrecinctId, CountyId)>,
+  // The links that the map has, by their precinct and the name of their far county.
+  real_links: Map<(PrecinctId, Text), CountyId>,
 }
+  claim are_links_before(@real_links, @map, @map.precincts.size)
   claim @statuses.size == @map.counties.size and @fragment_of.size == @map.precincts.size
   claim every method { identical(@map, old @map) }
 
@@ -149,7 +152,42 @@ pub fn Findings.new(map: StateMap) -> Findings {
     statuses: List.filled(map.counties.size, Status.pending),
     fragment_of: List<PrecinctId?>.filled(map.precincts.size, none),
     links: Set(),
+    real_links: find_links(map),
   }
+}
+
+// Whether these are the links that lead from the precincts before `end`.
+spec fn are_links_before(
+  links: Map<(PrecinctId, Text), CountyId>,
+  map: StateMap,
+  end: Int,
+) -> Bool {
+  (every (id, name), far in links {
+    id < map.precincts.size
+      and far != map.precincts[id].county
+      and map.counties.get(far)?.name == name
+      and any neighbor in map.precincts[id].neighbors { map.precincts[neighbor].county == far }
+  })
+    and every id, near in map.precincts {
+      id >= end or every neighbor in near.neighbors {
+        far = map.precincts[neighbor].county
+        far == near.county or links.has((id, map.counties[far].name))
+      }
+    }
+}
+
+fn find_links(map: StateMap) -> Map<(PrecinctId, Text), CountyId> {
+  claim are_links_before(result, map, map.precincts.size)
+
+  var links = Map<(PrecinctId, Text), CountyId>()
+  for id, near in map.precincts {
+    for neighbor in near.neighbors {
+      far = map.precincts[neighbor].county
+      if far != near.county { links[(id, map.counties[far].name)] = far }
+    }
+  }
+
+  links
 }
 
 // Takes in a line of a county's report, which is none if it couldn't be parsed.
@@ -304,14 +342,8 @@ fn Findings.real_link(self, county: CountyId, name: Str, far_name: Str) -> (Prec
   }
 
   id = @own_precinct(county, name)
-  for neighbor in @map.precincts[id].neighbors {
-    far_county = @map.precincts[neighbor].county
-    if far_county != county and @map.counties[far_county].name == far_name {
-      return (id, far_county)
-    }
-  }
-
-  fail Rejection.no_such_link
+  far_county = @real_links.get((id, far_name)) else fail Rejection.no_such_link
+  (id, far_county)
 }
 
 // Records how a county's check ended. If the check succeeded but its report isn't whole, this
