@@ -5,6 +5,8 @@
 1. **How does a check report a link, if a line may name only its own county's precincts?** SPEC.md asks for both, but the far end of a link is always in another county. The rule about lines is kept to the letter: a link names the precinct at this end and the *county* at the other, and the adjacency file says which precincts it touches there. A line that names the far precinct is rejected.
 2. **Does one rejected line spoil its county?** Here it does. It counts as output that can't be read, even if the other lines would make a whole report.
 3. **May a check disagree with the adjacency file about what's connected inside its county?** SPEC.md gives it the job of finding the fragments, and doesn't say whether it's believed. Here it isn't: a fragment that isn't connected, or two of one district that touch, make the county's districts unknown. So no checker can cause a wrong verdict, but none can apply a rule of its own either, such as joining an island to its shore. That has to be done in the adjacency file. The alternative is to believe the checker, and risk a split district being called contiguous.
+4. **Should time count while the tool is suspended, as by Ctrl-Z?** Here it does, and the tool can neither read nor stop its checks meanwhile. When it resumes, a check that has ended is accepted even if it ran late, and one that's still waiting to be read may have timed out. Neither gives a wrong verdict. The alternative is to suspend the checks and their deadlines too.
+5. **Should names that look alike be refused?** Here they're different names. So if a plan has `1` on some lines, and `1` followed by a no-break or zero-width space on others, a split district can be printed as two lines that both look like `district 1: contiguous`, with exit code 0. The alternative is to refuse invisible characters in names.
 
 ## Rules that must always hold
 
@@ -14,7 +16,7 @@
 4. A fragment always belongs to the district of its precincts.
 5. A line from a check is accepted only if every precinct that it names belongs to that county.
 6. A split district's pieces are really separate, whatever the checker prints: no border leads from one to another. They list each of its precincts once.
-7. A slow check is stopped at its deadline, and leaves no process behind.
+7. A slow check is stopped at its deadline, unless the tool itself is suspended, and leaves no process behind.
 
 ## Other rules
 
