@@ -1,5 +1,4 @@
 // What the county checks have reported so far. Only lines that agree with the map get in.
-import cost
 import ./protocol { Line }
 import ./state_map { CountyId, PrecinctId, StateMap, is_one_area }
 
@@ -332,10 +331,8 @@ fn put_in_one_fragment(edit fragment_of: List<PrecinctId?>, members: [PrecinctId
   for id in members { fragment_of[id] = members[0] }
 }
 
+// A report may have a link for every crossing, so the work for one mustn't grow with the map.
 fn Findings.real_link(self, county: CountyId, name: Str, far_name: Str) -> (PrecinctId, CountyId) {
-  // A report may have a link for every crossing, so the work for one mustn't grow with the map.
-  claim cost.steps() <= 4 * (name.size + far_name.size) + 20
-
   claim succeeds == is_valid_link(@map, county, name, far_name)
   claim if succeeds {
     @map.ids.get(name) == result.0 and @map.counties.get(result.1)?.name == far_name

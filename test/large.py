@@ -61,21 +61,24 @@ def check(side, county_side, options):
     assert ran.stdout == expected_output(districts, side)
 
 
-def check_lake(shore):
-    """One precinct touches all the others, which are in two counties."""
+def check_lake(counties, shore=400_000):
+    """One precinct, in the west, touches all the others. The counties share those evenly."""
     with open("adjacency", "w") as adjacency, open("plan", "w") as plan:
         adjacency.write("lake west\n")
         plan.write("lake 1\n")
         for n in range(shore):
-            adjacency.write(f"p{n} {'west' if n < shore // 2 else 'east'} lake\n")
+            adjacency.write(f"p{n} {counties[n * len(counties) // shore]} lake\n")
             plan.write(f"p{n} 1\n")
 
-    command = [os.environ["PROGRAM"], "--adjacency", "adjacency", "--plan", "plan", "--timeout", "30s"]
-    ran = subprocess.run([*command, "awk", "-f", CHECKER], capture_output=True, text=True)
+    command = [os.environ["PROGRAM"], "--adjacency", "adjacency", "--plan", "plan"]
+    command += ["--timeout", "30s", "awk", "-f", CHECKER]
+    ran = subprocess.run(command, capture_output=True, text=True)
     assert ran.stdout == "district 1: contiguous\n", ran.stdout
 
 
-check_lake(shore=400_000)
+check_lake(["west", "east"])
+check_lake(["west"])
+check_lake([f"c{n}" for n in range(100)])
 check(side=1000, county_side=63, options=[])  # More precincts than any state has census blocks.
 check(side=320, county_side=320, options=[])  # One county, far larger than a pipe's buffer.
 check(side=160, county_side=10, options=["--jobs", "100"])
