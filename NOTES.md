@@ -2,11 +2,7 @@
 
 ## Open questions
 
-1. **How does a check report a link, if a line may name only its own county's precincts?** SPEC.md asks for both, but the far end of a link is always in another county. The rule about lines is kept to the letter: a link names the precinct at this end and the *county* at the other, and the adjacency file says which precincts it touches there. A line that names the far precinct is rejected.
-2. **Does one rejected line spoil its county?** Here it does. It counts as output that can't be read, even if the other lines would make a whole report.
-3. **May a check disagree with the adjacency file about what's connected inside its county?** SPEC.md gives it the job of finding the fragments, and doesn't say whether it's believed. Here it isn't: a fragment that isn't connected, or two of one district that touch, make the county's districts unknown. So no checker can cause a wrong verdict, but none can apply a rule of its own either, such as joining an island to its shore. That has to be done in the adjacency file. The alternative is to believe the checker, and risk a split district being called contiguous.
-4. **Should time count while the tool is suspended, as by Ctrl-Z?** Here it does, and the tool can neither read nor stop its checks meanwhile. When it resumes, a check that has ended is accepted even if it ran late, and one that's still waiting to be read may have timed out. Neither gives a wrong verdict. The alternative is to suspend the checks and their deadlines too.
-5. **Should names that look alike be refused?** Here they're different names. So if a plan has `1` on some lines, and `1` followed by a no-break or zero-width space on others, a split district can be printed as two lines that both look like `district 1: contiguous`, with exit code 0. The alternative is to refuse invisible characters in names.
+1. **Should names that look alike be refused?** Here they're different names. So if a plan has `1` on some lines, and `1` followed by a no-break or zero-width space on others, a split district can be printed as two lines that both look like `district 1: contiguous`, with exit code 0. The alternative is to refuse invisible characters in names.
 
 ## Rules that must always hold
 
@@ -20,12 +16,16 @@
 
 ## Other rules
 
+- A link names its own precinct and the far county, and the adjacency file says which precincts it touches there. A line that names the far precinct is rejected.
+- One rejected line, or one omission, makes its county unreadable, even if the rest of the report is right.
+- A checker is never believed against the adjacency file, whether it joins areas or parts them.
 - A border counts for both of its precincts, even if only one of them lists it. A precinct is never its own neighbor, even if it lists itself.
 - The inputs are refused, before any check starts, if there are no precincts, if a precinct is listed twice in a file, if a neighbor has no line of its own, or if the two files don't have the same precincts.
 - Names are compared exactly, so `1` and `01` are different districts. Blank lines are skipped everywhere, and there are no comments or headers.
 - Districts are printed in the order that the plan first names them. Pieces and their precincts follow the order of the adjacency file.
 - If the system has too few files or processes to start another check, fewer run at once from then on, and the log says so. A county fails for that only if no other check is running.
 - A deadline counts from that county's own start. A check that reaches it is killed with no grace period, and isn't retried.
+- Deadlines keep counting while the tool is suspended, as by Ctrl-Z, though it can neither read nor stop its checks meanwhile. When it resumes, a check that has ended is accepted even if it ran late, and one that's still waiting to be read may have timed out.
 - After a check exits, the processes that it started get 2 seconds to end, within its deadline, and what they print is part of its report. If one is still running then, it's killed, and the check has failed.
 - A check is stopped early after 20 rejected lines, or at a line that's over 64 KiB longer than its whole input.
 - A county with a rejected line is listed as unreadable, even if its check then fails or times out. The log has both.
