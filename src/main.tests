@@ -81,6 +81,74 @@ test "a bad file or option is refused before any check starts" with scenarios {
   })
 }
 
+// Precinct b lies between a and c.
+const row = "a X b\nb X c\nc X\n"
+
+fn invisible_refusal(file: Str, line: Int, code: Str) -> CommandResult {
+  refusal("\"{file}\", line {line}: it has the invisible character U+{code}")
+}
+
+test "an invisible character can't pass one district off as two" with scenarios {
+  (mark, code) = each(("\u{a0}", "00A0"), ("\u{200b}", "200B"), ("\u{e0100}", "E0100"))
+  with_state(row, "a 1\nb 2\nc 1{mark}\n", () => {
+    Exec.register("check", script(:quick, "fragment 1 a\nfragment 2 b\nfragment 1{mark} c\n"))
+    expect run_command("{files} check") == invisible_refusal("plan", 3, code)
+    expect Exec.calls.is_empty()
+  })
+}
+
+test "the first invisible character is reported, ahead of any other mistake" with scenarios {
+  (adjacency, plan, expected) = each(
+    ("a X b\nb X c\nc X\u{0}\n", "a 1\u{a0}\nb 2\nc 1\n", invisible_refusal("map", 3, "0000")),
+    (
+      "a X z\nb X c\nc X\n",
+      "\u{feff}a 1\nb 2\n\u{feff}c 1\n",
+      invisible_refusal("plan", 3, "FEFF"),
+    ),
+    (row, "oops\na\u{ad} 1\u{a0}\n\u{7f}", invisible_refusal("plan", 2, "00AD")),
+    ("", "\u{3000}", invisible_refusal("plan", 1, "3000")),
+  )
+  with_state(adjacency, plan, () => {
+    Exec.register("check", script(:quick, "fragment 1 a\nfragment 2 b\nfragment 1 c\n"))
+    expect run_command("{files} check") == expected
+  })
+}
+
+test "a plan that can't be read as text comes ahead of an invisible character" with scenarios {
+  with_state("a\u{a0} X\n", "", () => {
+    expect run_command("--adjacency map --plan x check") == refusal(`"x": no such file or folder`)
+    write_file("plan", [u8(0xa0)])
+    expect run_command("{files} check") == refusal(`"plan": it isn't UTF-8 text`)
+  })
+}
+
+test "other names are accepted, and compared exactly" with scenarios {
+  adjacency = "\u{feff}a\tDoña\tb\r\nb Doña c\r\n\r\nc Doña é\r\né Doña\r\n"
+  with_state(adjacency, "\u{feff}a 1\r\nb Mayagüez\r\nc 01\r\né 1\r\n", () => {
+    report = "fragment 1 a\nfragment Mayagüez b\nfragment 01 c\nfragment 1 é\n"
+    Exec.register("check", script(:quick, report))
+    ran = run_command("{files} check")
+    expect ran.exit_code == 1
+    expect ran.stdout == """
+      district 1: split into 2 pieces
+        piece 1: a
+        piece 2: é
+      district Mayagüez: contiguous
+      district 01: contiguous
+
+      """
+  })
+}
+
+test "a checker isn't believed against the adjacency file" with scenarios {
+  with_state(row, "a 1\nb 2\nc 1\n", () => {
+    Exec.register("check", script(:quick, "fragment 1 a c\nfragment 2 b\n"))
+    ran = run_command("{files} check")
+    unknown = "unknown\n  county X sent output that can't be read\n"
+    expect ran.exit_code == 3 and ran.stdout == "district 1: {unknown}district 2: {unknown}"
+  })
+}
+
 test "results that can't be written don't pass for success" with scenarios {
   with_two_counties(() => {
     for report in reports { Exec.register_once("check", script(:quick, report)) }
