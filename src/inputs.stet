@@ -1,4 +1,5 @@
 // Reads the adjacency file and the plan. Both are lines of words.
+import ./invisible { is_visible }
 import ./state_map { DistrictId, Precinct, PrecinctId, StateMap }
 
 pub type Source = adjacency | plan
@@ -35,6 +36,12 @@ spec fn share_border(rows: [Row], a: Int, b: Int) -> Bool {
     and (rows[a].neighbors.has(rows[b].name) or rows[b].neighbors.has(rows[a].name))
 }
 
+pub spec fn has_visible_names(map: StateMap) -> Bool {
+  (every precinct in map.precincts { is_visible(precinct.name) })
+    and (every county in map.counties { is_visible(county.name) })
+    and every district in map.districts { is_visible(district.name) }
+}
+
 pub fn read_map(adjacency: Str, plan: Str) -> StateMap {
   // The map has the precincts and the borders of the adjacency file's rows, and no others.
   claim if succeeds and read_rows(adjacency) returns file_rows {
@@ -60,6 +67,8 @@ pub fn read_map(adjacency: Str, plan: Str) -> StateMap {
       }
     }
   }
+
+  claim if succeeds { has_visible_names(result) }
 
   rows = read_rows(adjacency)
   ids = precinct_ids(rows)

@@ -51,3 +51,37 @@ test "damaged files are read or refused, and never crash" (position: u8, new_byt
   (adjacency, plan) = text.cut('|')
   _ = mistake(adjacency, plan else "")
 }
+
+const sample_files = ["a Ash b\r\n\nb\tDoña\n", "a 1\n\u{c}\nb\r2"]
+
+// There's one of each class, and a byte-order mark.
+table Mark       | text: Str   | code: Str {
+  vertical_tab   | "\u{b}"     | "000B"
+  next_line      | "\u{85}"    | "0085"
+  number_sign    | "\u{600}"   | "0600"
+  no_break_space | "\u{a0}"    | "00A0"
+  line_end       | "\u{2028}"  | "2028"
+  paragraph_end  | "\u{2029}"  | "2029"
+  hangul_filler  | "\u{3164}"  | "3164"
+  variation      | "\u{e01ef}" | "E01EF"
+  byte_order     | "\u{feff}"  | "FEFF"
+}
+
+test "an invisible character is refused wherever it is, but for one byte-order mark at the start" {
+  source = each(Source.all)
+  mark = each(Mark.all)
+  start = each("", "\u{feff}")
+  sample = sample_files[Int(source)]
+  for at in 0..=sample.size {
+    if not sample.is_boundary(at) { continue }
+    var files = sample_files.map(file => start + file)
+    files[Int(source)] = start + sample[..at] + mark.text + sample[at..]
+    line = sample[..at].count("\n") + 1
+    expect mistake(files[0], files[1])
+      == if mark == :byte_order and start == "" and at == 0 {
+        "none"
+      } else {
+        "{source.name} {line}: it has the invisible character U+{mark.code}"
+      }
+  }
+}

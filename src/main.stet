@@ -71,6 +71,9 @@ fn main() -> u8 {
       and result == summary.exit_code(stitch.verdicts(found))
   }
 
+  // No check starts, and so no verdict is given, on a map with an invisible character in a name.
+  claim before checks.check_counties(checked, _) { inputs.has_visible_names(checked) }
+
   options = cli.read<Options>("county-stitch") catch e { return cli.report(e) }
   map = inputs.read_map(
     io.read_text(options.adjacency.path()),
