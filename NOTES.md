@@ -1,9 +1,5 @@
 # Notes
 
-## Open questions
-
-1. **Should names that look alike be refused?** Here they're different names. So if a plan has `1` on some lines, and `1` followed by a no-break or zero-width space on others, a split district can be printed as two lines that both look like `district 1: contiguous`, with exit code 0. The alternative is to refuse invisible characters in names.
-
 ## Rules that must always hold
 
 1. A district is called contiguous only if links across county lines merge all of its fragments into one group, and only if it's really connected, whatever the checker prints.
@@ -13,6 +9,8 @@
 5. A line from a check is accepted only if every precinct that it names belongs to that county.
 6. A split district's pieces are really separate, whatever the checker prints: no border leads from one to another. They list each of its precincts once.
 7. A slow check is stopped at its deadline, unless the tool itself is suspended, and leaves no process behind.
+8. A run that gives verdicts has no invisible character in the name of any precinct, county or district.
+9. No name can send a control character to the terminal, in the results or in a message.
 
 ## Other rules
 
@@ -21,7 +19,8 @@
 - A checker is never believed against the adjacency file, whether it joins areas or parts them.
 - A border counts for both of its precincts, even if only one of them lists it. A precinct is never its own neighbor, even if it lists itself.
 - The inputs are refused, before any check starts, if there are no precincts, if a precinct is listed twice in a file, if a neighbor has no line of its own, or if the two files don't have the same precincts.
-- Names are compared exactly, so `1` and `01` are different districts. Blank lines are skipped everywhere, and there are no comments or headers.
+- Only the first invisible character is reported, taking the adjacency file before the plan. Once both files have been read as text, it comes ahead of any other mistake in either. The message never shows the character itself.
+- Blank lines are skipped everywhere, and there are no comments or headers.
 - Districts are printed in the order that the plan first names them. Pieces and their precincts follow the order of the adjacency file.
 - If the system has too few files or processes to start another check, fewer run at once from then on, and the log says so. A county fails for that only if no other check is running.
 - A deadline counts from that county's own start. A check that reaches it is killed with no grace period, and isn't retried.
@@ -31,4 +30,3 @@
 - A county with a rejected line is listed as unreadable, even if its check then fails or times out. The log has both.
 - A log that isn't being read holds up the printing of the results, but never the checks or their deadlines.
 - The last 500 bytes of a check's standard error are logged when it ends.
-- Control characters in names are replaced in the results, so that a plan can't disguise a verdict on a terminal.

@@ -13,8 +13,10 @@ data Row { line: Int, name: Str, county: Str, neighbors: List<Str> }
 // Numbers names in the order that they first appear.
 type Numbering { numbers: Map<Text, Size> = Map() }
   claim every at, entry in @numbers.entry_list() { entry.value == at }
+  claim every name, _ in @numbers { is_visible(name) }
 
 fn Numbering.number(edit self, name: Str) -> Size {
+  proved require is_visible(name)
   claim @numbers.get(name) == result
   claim every other, number in old @numbers { @numbers.get(other) == number }
 
@@ -24,6 +26,7 @@ fn Numbering.number(edit self, name: Str) -> Size {
 
 fn Numbering.names(self) -> Set<Text> {
   claim every name, number in @numbers { number < result.size and result.keys()[number] == name }
+  claim every name in result.keys() { is_visible(name) }
 
   Set.of(@numbers.keys())
 }
@@ -59,7 +62,7 @@ pub fn read_map(adjacency: Str, plan: Str) -> StateMap {
   }
 
   claim if succeeds {
-    every text in lines_of(plan) {
+    every text in plan.lines() {
       if text.word_list() is [name, district] {
         any precinct in result.precincts {
           precinct.name == name and result.districts[precinct.district].name == district
@@ -69,6 +72,10 @@ pub fn read_map(adjacency: Str, plan: Str) -> StateMap {
   }
 
   claim if succeeds { has_visible_names(result) }
+
+  // These come first, since an invisible character is often the cause of another mistake.
+  refuse_invisible(:adjacency, adjacency)
+  refuse_invisible(:plan, plan)
 
   rows = read_rows(adjacency)
   ids = precinct_ids(rows)
@@ -95,12 +102,34 @@ fn invalid(source: Source, line: Int?, take message: LogLine) -> InvalidInput {
   InvalidInput { source, line, message }
 }
 
-// Spreadsheets put a byte-order mark at the start of what they export.
-fn lines_of(text: Str) -> List<Str> { text.trim_prefix("\u{feff}").lines() }
+spec fn has_visible_words(file: Str) -> Bool {
+  every text in file.lines() {
+    every word in text.word_list() { is_visible(word) }
+  }
+}
+
+fn refuse_invisible(source: Source, file: Str) {
+  claim succeeds == every text in file.lines() { invisible.is_allowed(text) }
+  claim if succeeds { has_visible_words(file) }
+
+  // `lines` drops one byte-order mark, which spreadsheets put at the start of what they export.
+  for index, text in file.lines() {
+    if text.chars.first_where(invisible.is_forbidden) is some(c) {
+      code = Int(c).hex(4).upper_ascii()
+      fail invalid(source, index + 1, "it has the invisible character U+{code}")
+    }
+
+    proof invisible.words_are_visible(text)
+  }
+}
 
 fn read_rows(adjacency: Str) -> List<Row> {
+  claim if succeeds and has_visible_words(adjacency) {
+    every row in result { is_visible(row.name) and is_visible(row.county) }
+  }
+
   var rows = List<Row>()
-  for index, text in lines_of(adjacency) {
+  for index, text in adjacency.lines() {
     line = index + 1
     words = text.words().list()
     match words {
@@ -206,11 +235,12 @@ fn read_plan(
   ids: Map<Text, PrecinctId>,
   edit districts: Numbering,
 ) -> List<DistrictId?> {
-  claim if succeeds { are_assigned(lines_of(plan), ids, result, districts) }
+  proved require has_visible_words(plan)
+  claim if succeeds { are_assigned(plan.lines(), ids, result, districts) }
 
   var district_of = List<DistrictId?>.filled(ids.size, none)
-  for index, text in lines_of(plan) {
-    invariant are_assigned(lines_of(plan)[..index], ids, district_of, districts)
+  for index, text in plan.lines() {
+    invariant are_assigned(plan.lines()[..index], ids, district_of, districts)
 
     line = index + 1
     words = text.words().list()

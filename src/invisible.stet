@@ -10,6 +10,40 @@ pub fn is_invisible(c: Char) -> Bool {
   }
 }
 
+// A file may have only the invisible characters that separate its words and lines.
+pub fn is_forbidden(c: Char) -> Bool {
+  c is not ' ' | '\t' | '\n' | '\r' | '\u{c}' and is_invisible(c)
+}
+
 pub spec fn is_visible(name: [u8]) -> Bool {
   every c: Char { not (is_invisible(c) and utf8_chars(name).has(Int(c))) }
+}
+
+pub spec fn is_allowed(line: [u8]) -> Bool {
+  every c: Char { not (is_forbidden(c) and utf8_chars(line).has(Int(c))) }
+}
+
+// A line's words have only its characters, and none of those that separate them.
+pub proof fn words_are_visible(line: [u8]) {
+  require is_utf8(line), is_allowed(line)
+  claim every word in line.word_list() { is_visible(word) }
+  decreases line.size
+
+  start = line.word_start(0)
+  if start == line.size { return }
+  end = line.word_end(start + 1)
+  utf8_chars_cut(line, end)
+  utf8_chars_cut(line[..end], start)
+  decodes_to_no_space(line[start..end])
+  words_are_visible(line[end..])
+}
+
+proof fn decodes_to_no_space(word: [u8]) {
+  require is_utf8(word), every byte in word { not byte.is_space() }
+  claim every code in utf8_chars(word) { code is not 0x20 | 0x9 | 0xa | 0xd | 0xc }
+  decreases word.size
+
+  if word.is_empty() { return }
+  utf8_rest(word)
+  decodes_to_no_space(word[utf8_width(word[0])..])
 }

@@ -50,7 +50,7 @@ test "a missing checker leaves every district unknown" with scenarios {
 test "a name can't send escape codes to the terminal" with scenarios {
   with_state("a Ash\n", "a 1\u{1b}[8m\n", () => {
     Exec.register("check", script(:quick, "fragment 1\u{1b}[8m a\n"))
-    expect run_command("{files} check").stdout == "district 1\u{fffd}[8m: contiguous\n"
+    expect run_command("{files} check") == invisible_refusal("plan", 1, "001B")
   })
 }
 
