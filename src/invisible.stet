@@ -44,6 +44,5 @@ proof fn decodes_to_no_space(word: [u8]) {
   decreases word.size
 
   if word.is_empty() { return }
-  utf8_rest(word)
   decodes_to_no_space(word[utf8_width(word[0])..])
 }
