@@ -30,3 +30,4 @@
 - A county with a rejected line is listed as unreadable, even if its check then fails or times out. The log has both.
 - A log that isn't being read holds up the printing of the results, but never the checks or their deadlines.
 - The last 500 bytes of a check's standard error are logged when it ends.
+- The private-use characters U+10FE80 to U+10FEFF are accepted in names, but are printed as U+FFFD in the results.

@@ -54,6 +54,25 @@ test "a name can't send escape codes to the terminal" with scenarios {
   })
 }
 
+test "a name that a checker makes up is escaped in the log" with scenarios {
+  control = each('\u{0}', '\u{8}', '\u{1b}', '\u{7f}', '\u{9b}', '\u{202e}')
+  with_state("a Ash\n", "a 1\n", () => {
+    report = "fragment 1 a{control}\n"
+    Exec.register("check", Script { steps: [:stdout(report), :stderr(report)] })
+    ran = run_command("{files} check")
+    expect ran.stdout == "district 1: unknown\n  county Ash sent output that can't be read\n"
+    expect ran.stderr.contains("isn't in this county") and ran.stderr.contains("stderr=")
+    expect not ran.stderr.chars.has(control)
+  })
+}
+
+test "a private-use character that stands for an invalid byte is replaced" with scenarios {
+  with_state("a Ash\n", "a 1\u{10fe9b}\n", () => {
+    Exec.register("check", script(:quick, "fragment 1\u{10fe9b} a\n"))
+    expect run_command("{files} check").stdout == "district 1\u{fffd}: contiguous\n"
+  })
+}
+
 fn refusal(message: Str) -> CommandResult {
   CommandResult { exit_code: 2, stderr: "county-stitch: {message}\n" }
 }

@@ -26,7 +26,7 @@ pub fn text(found: Findings, verdicts: [Verdict]) -> Text {
     }
   }
 
-  // Whoever drew the plan chose its names, and an escape code in one could hide a verdict.
+  // Names have no control characters, but may have the private-use ones that stand for raw bytes.
   output.split('\n').map(line => printf.replace_control_chars(line)).join("\n")
 }
 

@@ -116,6 +116,12 @@ expect_exit 3 "$PROGRAM" --adjacency row --plan stripes printf 'fragment 1 a c\n
 expect_text out 'district 1: unknown'
 expect_text err "precinct c isn't connected to the first one in its fragment"
 
+# Nor can a no-break space in the plan.
+printf 'a 1\nb 2\nc 1\302\240\n' > pasted
+expect_exit 2 "$PROGRAM" --adjacency row --plan pasted awk -f check.awk
+diff /dev/null out
+echo 'county-stitch: "pasted", line 3: it has the invisible character U+00A0' | diff - err
+
 # Asks for 40 checks at once, with a limit on open files that has room for fewer.
 seq 40 | awk '{ print "p" $1, "c" $1 }' > islands
 stitch_with_few_files() (
