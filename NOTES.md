@@ -3,14 +3,17 @@
 ## Rules that must always hold
 
 1. A district is called contiguous only if links across county lines merge all of its fragments into one group, and only if it's really connected, whatever the checker prints.
-2. If a county that holds part of a district failed, timed out or sent output that can't be read, the district is unknown. Every other district gets an answer.
+2. If a county that holds part of a district failed, timed out or sent output that can't be read, the district is unknown. Every other district gets an answer. The one exception is the water, which never gets a verdict.
 3. Every precinct in a finished county lies in exactly one fragment.
 4. A fragment always belongs to the district of its precincts.
 5. A line from a check is accepted only if every precinct that it names belongs to that county.
-6. A split district's pieces are really separate, whatever the checker prints: no border leads from one to another. They list each of its precincts once.
+6. A split district's pieces are really separate, whatever the checker prints: no border or allowance leads from one to another. They list each of its precincts once.
 7. A slow check is stopped at its deadline, unless the tool itself is suspended, and leaves no process behind.
-8. A run that gives verdicts has no invisible character in the name of any precinct, county or district.
-9. No name can send a control character to the terminal, in the results or in a message.
+8. A run that gives verdicts has no invisible character in the name of any precinct, county or district, or in an allowance.
+9. No name or reason can send a control character to the terminal, in the results or in a message.
+10. A district is called joined only if its own borders and the allowances printed under it connect all of its precincts, and none of those allowances could be left out.
+11. Apart from the water itself, neither `--allow` nor `--water` changes which districts are called contiguous or unknown.
+12. Water joins nothing, and never causes exit code 1 or 3.
 
 ## Other rules
 
@@ -19,7 +22,10 @@
 - A checker is never believed against the adjacency file, whether it joins areas or parts them.
 - A border counts for both of its precincts, even if only one of them lists it. A precinct is never its own neighbor, even if it lists itself.
 - The inputs are refused, before any check starts, if there are no precincts, if a precinct is listed twice in a file, if a neighbor has no line of its own, or if the two files don't have the same precincts.
-- Only the first invisible character is reported, taking the adjacency file before the plan. Once both files have been read as text, it comes ahead of any other mistake in either. The message never shows the character itself.
+- Only the first mistake is reported, in this order: an adjacency file or a plan that can't be read as text; an invisible character in the adjacency file, the plan or the allowances; any other mistake in the first two; a file of allowances that can't be read as text, or has a bad line; a plan that's all water.
+- The message about an invisible character never shows the character itself.
+- A line of allowances is checked even if this plan would ignore it.
+- A report is judged on its water as on its land. So a checker that gets the water wrong makes its county unreadable, and that county's other districts unknown.
 - Blank lines are skipped everywhere, and there are no comments or headers.
 - Districts are printed in the order that the plan first names them. Pieces and their precincts follow the order of the adjacency file.
 - If the system has too few files or processes to start another check, fewer run at once from then on, and the log says so. A county fails for that only if no other check is running.
@@ -30,4 +36,4 @@
 - A county with a rejected line is listed as unreadable, even if its check then fails or times out. The log has both.
 - A log that isn't being read holds up the printing of the results, but never the checks or their deadlines.
 - The last 500 bytes of a check's standard error are logged when it ends.
-- The private-use characters U+10FE80 to U+10FEFF are accepted in names, but are printed as U+FFFD in the results.
+- The private-use characters U+10FE80 to U+10FEFF are accepted in names and reasons, but are printed as U+FFFD in the results.
