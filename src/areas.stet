@@ -11,6 +11,7 @@ spec fn members(found: Findings, district: DistrictId) -> [PrecinctId] {
 spec fn matches_map(found: Findings, district: DistrictId, verdict: Verdict) -> Bool {
   is_whole = is_one_area(found.map, members(found, district))
   match verdict {
+    :water => true
     :unknown(_) => not is_finished(found, district)
     :contiguous => is_whole
     :split(pieces) => not is_whole and every piece in pieces { is_one_area(found.map, piece) }
@@ -22,7 +23,7 @@ proof fn right_verdict_matches_map(found: Findings, district: DistrictId, verdic
   claim matches_map(found, district, verdict)
 
   match verdict {
-    :unknown(_) => {}
+    :water | :unknown(_) => {}
     :contiguous => joined_is_one_area(found, district, members(found, district))
     :split(pieces) => {
       pieces_are_not_one_area(found, district, pieces)

@@ -98,6 +98,20 @@ pub fn read_map(adjacency: Str, plan: Str) -> StateMap {
   StateMap.new(precincts, counties.names(), districts.names())
 }
 
+// Returns none if the plan has no district of this name.
+pub fn find_water(map: StateMap, name: [u8]) -> DistrictId? {
+  claim fails == (map.districts is [only] and only.name == name)
+  claim if succeeds {
+    every id, district in map.districts { (result == id) == (district.name == name) }
+  }
+
+  water = try map.districts.find_where(district => district.name == name)
+
+  // Such a plan would otherwise pass, with nothing judged.
+  if map.districts.size == 1 { fail invalid(:plan, none, "it has only water") }
+  water
+}
+
 fn invalid(source: Source, line: Int?, take message: LogLine) -> InvalidInput {
   InvalidInput { source, line, message }
 }

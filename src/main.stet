@@ -1,11 +1,13 @@
-// county-stitch --adjacency FILE --plan FILE [--jobs N] [--timeout DURATION] CHECKER [ARGUMENT...]
+// county-stitch --adjacency FILE --plan FILE [OPTION...] CHECKER [ARGUMENT...]
 import cli
 import cores
 import exec
 import io
+import system
 import tasks
 import ./backlog { Backlog }
 import ./checks
+import ./exceptions { Exceptions }
 import ./findings { Findings }
 import ./inputs
 import ./state_map { StateMap }
@@ -16,6 +18,7 @@ import ./summary
 data Options {
   adjacency: cli.File,     // lines of PRECINCT COUNTY NEIGHBOR...
   plan: cli.File,          // lines of PRECINCT DISTRICT
+  water: Text?,            // the district that is unassigned water, and gets no verdict
   jobs: Jobs?,             // how many counties to check at once (default: one for each CPU)
   timeout: Timeout = 60s,  // the deadline for each county
   checker: cli.Setting,    // the program that checks one county
@@ -25,6 +28,7 @@ data Options {
 Options is cli.Cli {
   adjacency as "--adjacency FILE"
   plan as "--plan FILE"
+  water as "--water NAME"
   timeout as "--timeout DURATION"
   checker as "CHECKER"
   arguments as "ARGUMENT"
@@ -32,6 +36,17 @@ Options is cli.Cli {
 
 type Jobs = Int where it >= 1, "has to be at least 1"
 type Timeout = Duration where it > 0s, "has to be more than 0s"
+
+fn read_inputs(options: Options) -> (StateMap, Exceptions) {
+  map = inputs.read_map(io.read_text(options.adjacency.path()), io.read_text(options.plan.path()))
+  water = if options.water is some(name) {
+    inputs.find_water(map, system.raw_name_bytes(name))
+  } else {
+    none
+  }
+
+  (map, Exceptions { water })
+}
 
 fn report_invalid(options: Options, mistake: inputs.InvalidInput) -> u8 {
   file = match mistake.source {
@@ -63,22 +78,20 @@ fn main() -> u8 {
   // What's printed, and the exit code, come from the verdicts on what the checks reported.
   claim before io.write_stdout(output) {
     last checks.check_counties returned found
-      and output == summary.text(found, stitch.verdicts(found))
+      and last read_inputs returned (_, excused)
+      and output == summary.text(found, stitch.verdicts(found, excused))
   }
 
-  claim if checks.check_counties called and io.write_stdout never failed {
-    last checks.check_counties returned found
-      and result == summary.exit_code(stitch.verdicts(found))
-  }
+  claim not (checks.check_counties called and io.write_stdout never failed)
+    or (last checks.check_counties returned found
+      and last read_inputs returned (_, excused)
+      and result == summary.exit_code(stitch.verdicts(found, excused)))
 
   // No check starts, and so no verdict is given, on a map with an invisible character in a name.
   claim before checks.check_counties(checked, _) { inputs.has_visible_names(checked) }
 
   options = cli.read<Options>("county-stitch") catch e { return cli.report(e) }
-  map = inputs.read_map(
-    io.read_text(options.adjacency.path()),
-    io.read_text(options.plan.path()),
-  ) catch e {
+  (map, excused) = read_inputs(options) catch e {
     return match e {
       io.Error(reason) => io.report(2, "county-stitch: {reason}")
       inputs.InvalidInput(mistake) => report_invalid(options, mistake)
@@ -92,7 +105,7 @@ fn main() -> u8 {
   })
 
   for line in unlogged { Log.line(line) }
-  verdicts = stitch.verdicts(found)
+  verdicts = stitch.verdicts(found, excused)
   io.write_stdout(summary.text(found, verdicts)) catch e {
     return io.report(4, "county-stitch: the results weren't all written: {e}")
   }

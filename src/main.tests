@@ -177,6 +177,45 @@ test "results that can't be written don't pass for success" with scenarios {
   })
 }
 
+fn output_and_code(options: Str) -> (Text, Int) {
+  ran = run_command("{files} {options} check")
+  (ran.stdout, ran.exit_code)
+}
+
+test "water gets no verdict, even if its county doesn't finish" with scenarios {
+  with_state("a X w\nw Lake v\nv Lake\n", "w ZZZ\na 1\nv ZZZ\n", () => {
+    Exec.register_once("check", script(:quick, "fragment 1 a\nlink a Lake\n"))
+    Exec.register_once("check", script(:fails_late, ""))
+    expect output_and_code("--water ZZZ")
+      == ("district ZZZ: water, 2 precincts\ndistrict 1: contiguous\n", 0)
+    expect Exec.calls.size == 2
+  })
+}
+
+test "a report that leaves out the water can't be read" with scenarios {
+  with_state("a X w\nw X\n", "a 1\nw ZZZ\n", () => {
+    unknown = "unknown\n  county X sent output that can't be read\n"
+    Exec.register("check", script(:quick, "fragment 1 a\n"))
+    expect output_and_code("--water ZZZ")
+      == ("district 1: {unknown}district ZZZ: water, 1 precinct\n", 3)
+  })
+}
+
+test "a plan that's all water is refused before any check starts" with scenarios {
+  with_state("v X w\nw X\n", "v ZZZ\nw ZZZ\n", () => {
+    expect run_command("{files} --water ZZZ check") == refusal(`"plan": it has only water`)
+    expect Exec.calls.is_empty()
+  })
+}
+
+test "only the district of exactly that name is water" with scenarios {
+  name = each("zzz", "ZZ", "ZZZZ", "'ZZZ '", "''", "v", "X")
+  with_state("v X w\nw X\n", "v ZZZ\nw ZZZ\n", () => {
+    Exec.register("check", script(:quick, "fragment ZZZ v w\n"))
+    expect output_and_code("--water {name}") == ("district ZZZ: contiguous\n", 0)
+  })
+}
+
 // What a fake checker does. Each one prints a correct report first, unless it's cut short.
 table Behavior | problem: Str? {
   quick        | none
@@ -199,7 +238,8 @@ fn script(behavior: Behavior, report: Str) -> Script {
 }
 
 // The output and the exit code that the spec calls for.
-fn expected_result(grid: Grid, behaviors: [Behavior; 3]) -> (Text, Int) {
+fn expected_result(grid: Grid, behaviors: [Behavior; 3], water: grids.Label?) -> (Text, Int) {
+  if grid.cells.all(cell => water == cell.district) { return ("", 2) }
   var output = "", code = 0
   for district in grid.districts() {
     members = grid.members(district)
@@ -211,7 +251,10 @@ fn expected_result(grid: Grid, behaviors: [Behavior; 3]) -> (Text, Int) {
       }
     }
 
-    if not problems.is_empty() {
+    if water == district {
+      noun = if members.size == 1 { "precinct" } else { "precincts" }
+      output.add("district d{district}: water, {members.size} {noun}\n")
+    } else if not problems.is_empty() {
       output.add("district d{district}: unknown\n{problems}")
       code = 3
     } else if areas.size == 1 {
@@ -230,13 +273,15 @@ test "the whole output matches the model, whatever the checkers do" (
   grid: Grid,
   behaviors: [Behavior; 3],
   jobs: grids.Label,
+  water: grids.Label?,
 ) with scenarios {
   with_state(grid.adjacency(), grid.plan(), () => {
     for county in grid.counties() {
       Exec.register_once("check", script(behaviors[county], grid.report(county)))
     }
 
-    ran = run_command("{files} --jobs {jobs + 1} --timeout 10s check")
-    expect (ran.stdout, ran.exit_code) == expected_result(grid, behaviors)
+    var options = "--jobs {jobs + 1} --timeout 10s"
+    if water is some(district) { options.add(" --water d{district}") }
+    expect output_and_code(options) == expected_result(grid, behaviors, water)
   })
 }

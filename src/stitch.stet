@@ -2,6 +2,7 @@
 part areas
 
 import graph
+import ./exceptions { Exceptions }
 import ./findings { Findings }
 import ./state_map {
   CountyId, DistrictId, PrecinctId, StateMap, cuts_no_border, has_no_repeats, is_one_area,
@@ -11,6 +12,7 @@ pub type Verdict =
   | contiguous
   | split(pieces: List<List<PrecinctId>>)
   | unknown(unfinished: List<CountyId>)
+  | water
 
 // Whether a and b share a border, and are in the same district.
 spec fn touches(map: StateMap, a: PrecinctId, b: PrecinctId) -> Bool {
@@ -95,6 +97,7 @@ spec fn are_separate_pieces(
 
 spec fn is_right(found: Findings, district: DistrictId, verdict: Verdict) -> Bool {
   district < found.map.districts.size and match verdict {
+    :water => true
     :unknown(counties) =>
       not is_finished(found, district) and are_at_fault(found, district, counties)
     :contiguous =>
@@ -106,15 +109,18 @@ spec fn is_right(found: Findings, district: DistrictId, verdict: Verdict) -> Boo
 }
 
 // Returns a verdict for each district, in the map's order.
-pub fn verdicts(found: Findings) -> List<Verdict> {
+pub fn verdicts(found: Findings, excused: Exceptions = Exceptions {}) -> List<Verdict> {
   claim result.size == found.map.districts.size
+  claim every district, verdict in result { (verdict is :water) == (excused.water == district) }
   claim every district, verdict in result { is_right(found, district, verdict) }
   claim every district, verdict in result { matches_map(found, district, verdict) } by {
     right_verdict_matches_map(found, district, verdict)
   }
 
   group_of = groups(found)
-  List.filled_by(found.map.districts.size, district => judge(found, group_of, district))
+  List.filled_by(found.map.districts.size, district => {
+    if excused.water == district { :water } else { judge(found, group_of, district) }
+  })
 }
 
 // Whether two precincts have the same number exactly when fragments and links connect them.
@@ -213,7 +219,7 @@ fn merge(count: Size, pairs: [(Size, Size)]) -> List<Size> {
 
 fn judge(found: Findings, group_of: [Size], district: DistrictId) -> Verdict {
   proved require are_groups(found, group_of) and district < found.map.districts.size
-  claim is_right(found, district, result)
+  claim is_right(found, district, result) and result is not :water
 
   unfinished = unfinished_counties(found, district)
   if not unfinished.is_empty() { return :unknown(unfinished) }

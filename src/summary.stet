@@ -23,6 +23,10 @@ pub fn text(found: Findings, verdicts: [Verdict]) -> Text {
           output.add("  county {map.counties[county].name} {found.statuses[county].description}\n")
         }
       }
+      :water => {
+        size = map.districts[district].precincts.size
+        output.add("water, {size} {if size == 1 { "precinct" } else { "precincts" }}\n")
+      }
     }
   }
 
@@ -31,7 +35,7 @@ pub fn text(found: Findings, verdicts: [Verdict]) -> Text {
 }
 
 pub fn exit_code(verdicts: [Verdict]) -> u8 {
-  claim (result == 0) == every verdict in verdicts { verdict is :contiguous }
+  claim (result == 0) == every verdict in verdicts { verdict is :contiguous | :water }
   claim (result == 3) == any verdict in verdicts { verdict is :unknown(_) }
   claim (result == 1)
     == ((any verdict in verdicts { verdict is :split(_) })

@@ -122,6 +122,14 @@ expect_exit 2 "$PROGRAM" --adjacency row --plan pasted awk -f check.awk
 diff /dev/null out
 echo 'county-stitch: "pasted", line 3: it has the invisible character U+00A0' | diff - err
 
+# The water's name is compared byte for byte, though arguments have a form for invalid bytes.
+printf 'a 1\nb \364\217\272\233\nc 2\n' > private
+for name in '\364\217\272\233 water' '\233 contiguous'; do
+  expect_exit 0 "$PROGRAM" --adjacency row --plan private --water "$(printf "${name% *}")" \
+    awk -f check.awk
+  expect_text out "$(printf '\357\277\275'): ${name#* }"
+done
+
 # Asks for 40 checks at once, with a limit on open files that has room for fewer.
 seq 40 | awk '{ print "p" $1, "c" $1 }' > islands
 stitch_with_few_files() (
