@@ -1,8 +1,9 @@
-// Reads the adjacency file and the plan. Both are lines of words.
+// Reads the adjacency file, the plan and the allowances. All are lines of words.
+import ./exceptions { Allowance }
 import ./invisible { is_visible }
 import ./state_map { DistrictId, Precinct, PrecinctId, StateMap }
 
-pub type Source = adjacency | plan
+pub type Source = adjacency | plan | allowances
 
 // `line` is none if the mistake is something that the file leaves out.
 pub data InvalidInput { source: Source, line: Int?, message: LogLine }
@@ -45,7 +46,8 @@ pub spec fn has_visible_names(map: StateMap) -> Bool {
     and every district in map.districts { is_visible(district.name) }
 }
 
-pub fn read_map(adjacency: Str, plan: Str) -> StateMap {
+// The allowances are only searched for invisible characters. `read_allowances` does the rest.
+pub fn read_map(adjacency: Str, plan: Str, allowances: Str = "") -> StateMap {
   // The map has the precincts and the borders of the adjacency file's rows, and no others.
   claim if succeeds and read_rows(adjacency) returns file_rows {
     result.precincts.size == file_rows.size and every a, precinct in result.precincts {
@@ -71,11 +73,12 @@ pub fn read_map(adjacency: Str, plan: Str) -> StateMap {
     }
   }
 
-  claim if succeeds { has_visible_names(result) }
+  claim if succeeds { has_visible_names(result) and has_visible_words(allowances) }
 
   // These come first, since an invisible character is often the cause of another mistake.
   refuse_invisible(:adjacency, adjacency)
   refuse_invisible(:plan, plan)
+  refuse_invisible(:allowances, allowances)
 
   rows = read_rows(adjacency)
   ids = precinct_ids(rows)
@@ -98,6 +101,29 @@ pub fn read_map(adjacency: Str, plan: Str) -> StateMap {
   StateMap.new(precincts, counties.names(), districts.names())
 }
 
+// Returns the allowances in the file's order.
+pub fn read_allowances(map: StateMap, file: Str) -> List<Allowance> {
+  var allowances = List<Allowance>()
+  for index, text in file.lines() {
+    line = index + 1
+    words = text.words().list()
+    if words.is_empty() { continue }
+    [first, second, _, ..] =
+      words else fail invalid(:allowances, line, "expected two precincts and a reason")
+    if first == second {
+      fail invalid(:allowances, line, "precinct {first} is named twice")
+    }
+
+    allowances.push(Allowance {
+      from: known_precinct(map.ids, first, :allowances, line),
+      to: known_precinct(map.ids, second, :allowances, line),
+      reason: words[2..].join(" "),
+    })
+  }
+
+  allowances
+}
+
 // Returns none if the plan has no district of this name.
 pub fn find_water(map: StateMap, name: [u8]) -> DistrictId? {
   claim fails == (map.districts is [only] and only.name == name)
@@ -114,6 +140,10 @@ pub fn find_water(map: StateMap, name: [u8]) -> DistrictId? {
 
 fn invalid(source: Source, line: Int?, take message: LogLine) -> InvalidInput {
   InvalidInput { source, line, message }
+}
+
+fn known_precinct(ids: Map<Text, PrecinctId>, name: Str, source: Source, line: Int) -> PrecinctId {
+  ids.get(name) else fail invalid(source, line, "precinct {name} isn't in the adjacency file")
 }
 
 spec fn has_visible_words(file: Str) -> Bool {
@@ -260,7 +290,7 @@ fn read_plan(
     words = text.words().list()
     if words.is_empty() { continue }
     [name, district] = words else fail invalid(:plan, line, "expected a precinct and its district")
-    id = ids.get(name) else fail invalid(:plan, line, "precinct {name} isn't in the adjacency file")
+    id = known_precinct(ids, name, :plan, line)
     if district_of[id] is not none { fail invalid(:plan, line, "precinct {name} is listed twice") }
     district_of[id] = districts.number(district)
   }

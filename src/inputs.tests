@@ -23,8 +23,18 @@ test "blank lines, tabs, CR LF and a byte-order mark make no difference" {
   expect read_map("\u{feff}a\tAsh  b\r\n\r\n b Birch", "\u{feff}a 1\r\n \r\nb\t2") == plain
 }
 
-fn mistake(adjacency: Str, plan: Str) -> Text {
-  _ = read_map(adjacency, plan) catch e {
+test "allowances keep their order and their words, even if they repeat or already touch" {
+  map = read_map("a Ash b\nb Ash\ni Birch\n", "a 1\nb 1\ni 2\n")
+  expect read_allowances(map, each("", "\u{feff}", " \r\n\n")).is_empty()
+  expect read_allowances(map, "\u{feff}i\ta  ferry from\tPort Ash \r\n\ni a ferry\na b bridge") == [
+    Allowance { from: 2, to: 0, reason: "ferry from Port Ash" },
+    Allowance { from: 2, to: 0, reason: "ferry" },
+    Allowance { from: 0, to: 1, reason: "bridge" },
+  ]
+}
+
+fn mistake(adjacency: Str, plan: Str, allowances: Str = "") -> Text {
+  _ = read_allowances(read_map(adjacency, plan, allowances), allowances) catch e {
     return "{e.source.name} {e.line else 0}: {e.message.unquoted()}"
   }
 
@@ -43,16 +53,32 @@ test "each mistake is reported with its file and line" {
   expect mistake("a Ash\nb Ash\n", "a 1") == "plan 0: precinct b has no district"
 }
 
+test "a bad allowance is reported with its line, even if it would be ignored" {
+  (line, message) = each(
+    ("a", "expected two precincts and a reason"),
+    ("a b ", "expected two precincts and a reason"),
+    ("a a loop", "precinct a is named twice"),
+    ("z a ferry", "precinct z isn't in the adjacency file"),
+    ("a Ash ferry", "precinct Ash isn't in the adjacency file"),
+  )
+  expect mistake("a Ash\nb Ash\n", "a 1\nb 2\n", "a b ferry\n\n{line}\noops\n")
+    == "allowances 3: {message}"
+}
+
 test "damaged files are read or refused, and never crash" (position: u8, new_byte: u8?) {
-  var bytes = copy "a Ash b c\nb Ash a\nc Birch\n|a 1\nb 2\nc 1\n".bytes
+  var bytes = copy "a Ash b c\nb Ash a\nc Birch\n|a 1\nb 2\nc 1\n|a c old bridge\n".bytes
   at = Int(position) % bytes.size
   if new_byte is some(byte) { bytes[at] = byte } else { bytes.truncate(at) }
   text = bytes.utf8_lossy()
-  (adjacency, plan) = text.cut('|')
-  _ = mistake(adjacency, plan else "")
+  files = text.split('|').list()
+  _ = mistake(files[0], files.get(1) else "", files.get(2) else "")
 }
 
-const sample_files = ["a Ash b\r\n\nb\tDoña\n", "a 1\n\u{c}\nb\r2"]
+const sample_files = [
+  "a Ash b\r\n\nb\tDoña\n",
+  "a 1\n\u{c}\nb\r2",
+  "a b\tferry\r\n\nb a old bridge",
+]
 
 // There's one of each class, and a byte-order mark.
 table Mark       | text: Str   | code: Str {
@@ -77,7 +103,7 @@ test "an invisible character is refused wherever it is, but for one byte-order m
     var files = sample_files.map(file => start + file)
     files[Int(source)] = start + sample[..at] + mark.text + sample[at..]
     line = sample[..at].count("\n") + 1
-    expect mistake(files[0], files[1])
+    expect mistake(files[0], files[1], files[2])
       == if mark == :byte_order and start == "" and at == 0 {
         "none"
       } else {

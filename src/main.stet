@@ -18,6 +18,7 @@ import ./summary
 data Options {
   adjacency: cli.File,     // lines of PRECINCT COUNTY NEIGHBOR...
   plan: cli.File,          // lines of PRECINCT DISTRICT
+  allow: cli.File?,        // lines of PRECINCT PRECINCT REASON..., such as bridges and ferries
   water: Text?,            // the district that is unassigned water, and gets no verdict
   jobs: Jobs?,             // how many counties to check at once (default: one for each CPU)
   timeout: Timeout = 60s,  // the deadline for each county
@@ -28,6 +29,7 @@ data Options {
 Options is cli.Cli {
   adjacency as "--adjacency FILE"
   plan as "--plan FILE"
+  allow as "--allow FILE"
   water as "--water NAME"
   timeout as "--timeout DURATION"
   checker as "CHECKER"
@@ -38,20 +40,33 @@ type Jobs = Int where it >= 1, "has to be at least 1"
 type Timeout = Duration where it > 0s, "has to be more than 0s"
 
 fn read_inputs(options: Options) -> (StateMap, Exceptions) {
-  map = inputs.read_map(io.read_text(options.adjacency.path()), io.read_text(options.plan.path()))
+  adjacency = io.read_text(options.adjacency.path())
+  plan = io.read_text(options.plan.path())
+  allow = if options.allow is some(file) {
+    io.read_text(file.path()) catch e {
+      _ = inputs.read_map(adjacency, plan)  // A mistake in those two files is reported first.
+      fail e
+    }
+  } else {
+    ""
+  }
+
+  map = inputs.read_map(adjacency, plan, allow)
+  allowances = inputs.read_allowances(map, allow)
   water = if options.water is some(name) {
     inputs.find_water(map, system.raw_name_bytes(name))
   } else {
     none
   }
 
-  (map, Exceptions { water })
+  (map, Exceptions { allowances, water })
 }
 
 fn report_invalid(options: Options, mistake: inputs.InvalidInput) -> u8 {
   file = match mistake.source {
     :adjacency => options.adjacency.text()
     :plan => options.plan.text()
+    :allowances => options.allow?.text() else panic("only a file that was named has mistakes")
   }
 
   place: LogLine = if mistake.line is some(line) { "{file}, line {line}" } else { "{file}" }

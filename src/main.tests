@@ -216,6 +216,45 @@ test "only the district of exactly that name is water" with scenarios {
   })
 }
 
+test "a bad allowance is refused before any check starts" with scenarios {
+  with_state("a X\ni X\n", "a 1\ni 1\n", () => {
+    write_file("allow", "a i ferry\n\na nowhere bridge\n")
+    expect run_command("{files} --allow allow check")
+      == refusal(`"allow", line 3: precinct nowhere isn't in the adjacency file`)
+    expect Exec.calls.is_empty()
+  })
+}
+
+test "mistakes in the three files are reported in order, and a plan of water last" with scenarios {
+  pasted = "a i night\u{a0}ferry\n"
+  (adjacency, plan, allow, expected) = each(
+    ("a X\ni X\n", "a 1\ni 1\u{ad}\n", pasted, invisible_refusal("plan", 2, "00AD")),
+    ("a X\ni X\n", "a 1\n", pasted, invisible_refusal("allow", 1, "00A0")),
+    ("", "a 1\n", "oops\n{pasted}", invisible_refusal("allow", 2, "00A0")),
+    ("", "a 1\n", "oops\n", refusal(`"map": it has no precincts`)),
+    ("a X\ni X\n", "a 1\n", "oops\n", refusal(`"plan": precinct i has no district`)),
+    ("a X\n", "a 1\n", "oops\n", refusal(`"allow", line 1: expected two precincts and a reason`)),
+    ("a X\n", "a 1\n", "", refusal(`"plan": it has only water`)),
+  )
+  with_state(adjacency, plan, () => {
+    write_file("allow", allow)
+    expect run_command("{files} --allow allow --water 1 check") == expected
+  })
+}
+
+test "allowances that can't be read come after the other files' mistakes" with scenarios {
+  (file, problem) = each(("missing", "no such file or folder"), ("latin", "it isn't UTF-8 text"))
+  (plan, expected) = each(
+    ("a 1\u{ad}\n", invisible_refusal("plan", 1, "00AD")),
+    ("", refusal(`"plan": precinct a has no district`)),
+    ("a 1\n", refusal("\"{file}\": {problem}")),
+  )
+  with_state("a X\n", plan, () => {
+    write_file("latin", [u8(0xe9)])
+    expect run_command("{files} --allow {file} --water 1 check") == expected
+  })
+}
+
 // What a fake checker does. Each one prints a correct report first, unless it's cut short.
 table Behavior | problem: Str? {
   quick        | none
