@@ -14,7 +14,8 @@ spec fn matches_map(found: Findings, district: DistrictId, verdict: Verdict) -> 
     :water => true
     :unknown(_) => not is_finished(found, district)
     :contiguous => is_whole
-    :split(pieces) => not is_whole and every piece in pieces { is_one_area(found.map, piece) }
+    :joined(_) => not is_whole
+    :split(pieces, _) => not is_whole and every piece in pieces { is_one_area(found.map, piece) }
   }
 }
 
@@ -23,9 +24,9 @@ proof fn right_verdict_matches_map(found: Findings, district: DistrictId, verdic
   claim matches_map(found, district, verdict)
 
   match verdict {
-    :water | :unknown(_) => {}
+    :water | :joined(_) | :unknown(_) => {}
     :contiguous => joined_is_one_area(found, district, members(found, district))
-    :split(pieces) => {
+    :split(pieces, _) => {
       pieces_are_not_one_area(found, district, pieces)
 
       // No border leads out of a piece, so the argument for a whole district works for one too.

@@ -6,6 +6,11 @@ pub data Cell { county: Label, district: Label }
 // Precinct n is named pn, and the rows are three cells wide.
 pub data Grid { cells: [Cell; 12] }
 
+pub type Spot = Int where 0 <= it < 12
+
+// An allowance.
+pub data Ferry { from: Spot, to: Spot }
+
 fn touches(a: Int, b: Int) -> Bool { (a / 3 - b / 3).abs() + (a % 3 - b % 3).abs() == 1 }
 
 fn Grid.all(self) -> List<Int> { List.filled_by(@cells.size, n => n) }
@@ -28,20 +33,35 @@ pub fn Grid.members(self, district: Label) -> List<Int> {
   @all().filter(n => @cells[n].district == district)
 }
 
+fn is_one_step(a: Int, b: Int, ferries: [Ferry]) -> Bool {
+  touches(a, b) or ferries.any(f => f.from == a and f.to == b or f.from == b and f.to == a)
+}
+
 // Splits some precincts into connected areas, by a flood fill that knows nothing of counties.
-pub fn areas(ids: [Int]) -> List<List<Int>> {
+pub fn areas(ids: [Int], ferries: [Ferry] = []) -> List<List<Int>> {
   var found = List<List<Int>>()
   for start in ids {
     if found.any(area => area.has(start)) { continue }
     var area: List<Int> = [start]
     for _ in ids {
-      area = ids.filter(n => area.any(inside => n == inside or touches(n, inside)))
+      area = ids.filter(n => area.any(inside => n == inside or is_one_step(n, inside, ferries)))
     }
 
     found.push(area)
   }
 
   found
+}
+
+// Taken in order, a ferry is used if it leaves the precincts in fewer areas.
+pub fn used_ferries(ids: [Int], ferries: [Ferry]) -> List<Ferry> {
+  var used = List<Ferry>()
+  for ferry in ferries {
+    if not ids.has(ferry.from) or not ids.has(ferry.to) { continue }
+    if areas(ids, used + [ferry]).size < areas(ids, used).size { used.push(ferry) }
+  }
+
+  used
 }
 
 // What a correct check prints.

@@ -1,7 +1,7 @@
 // These tests run the real main on a simulated machine, with fake checkers.
 import exec { Script }
 import server/scenarios { CommandResult, run_command, start_command, write_file }
-import ./grids { Grid }
+import ./grids { Ferry, Grid }
 
 const files = "--adjacency map --plan plan"
 
@@ -255,6 +255,119 @@ test "allowances that can't be read come after the other files' mistakes" with s
   })
 }
 
+test "an allowance is used only if it joins what earlier ones leave apart" with scenarios {
+  adjacency = "a X a2\na2 X b\nb X c\nc Y d\nd Y\ni Y\nj Z\n"
+  with_state(adjacency, "a 1\na2 1\nb 2\nc 2\nd 2\ni 1\nj 1\n", () => {
+    write_file(
+      "allow",
+      """
+        b d tunnel
+        a a2 footbridge
+        a\ti  ferry from\tPort Ash \r
+
+        i a ferry back
+        j i causeway
+        a2 j mail boat
+
+        """,
+    )
+    for report in [
+      "fragment 1 a a2\nfragment 2 b\nlink b Y\n",
+      "fragment 2 c d\nfragment 1 i\nlink c X\n",
+      "fragment 1 j\n",
+    ] {
+      Exec.register_once("check", script(:quick, report))
+    }
+
+    expected = """
+      district 1: joined by 2 allowances
+        allowance a i: ferry from Port Ash
+        allowance j i: causeway
+      district 2: contiguous
+
+      """
+    expect output_and_code("--allow allow") == (expected, 0)
+  })
+}
+
+test "a district that's still split lists its joined pieces, then its allowances" with scenarios {
+  with_state("b X a\na X m\nm X\nk Y\nn Y\n", "a 1\nb 2\nm 2\nk 2\nn 2\n", () => {
+    write_file("allow", "b a bridge\na m bridge\nn m ferry\nk b causeway\n")
+    Exec.register_once("check", script(:quick, "fragment 2 b\nfragment 1 a\nfragment 2 m\n"))
+    Exec.register_once("check", script(:quick, "fragment 2 k\nfragment 2 n\n"))
+    expected = """
+      district 1: contiguous
+      district 2: split into 2 pieces
+        piece 1: b k
+        piece 2: m n
+        allowance n m: ferry
+        allowance k b: causeway
+
+      """
+    expect output_and_code("--allow allow") == (expected, 1)
+  })
+}
+
+test "water joins nothing, by its borders or by allowances" with scenarios {
+  adjacency = "a X w\nw X i\ni X\nb X a v\nv X u\nu X\n"
+  with_state(adjacency, "a 1\nw ZZZ\ni 1\nb 2\nv ZZZ\nu ZZZ\n", () => {
+    write_file("allow", "a w pier\nw i pier\nw v canal\n")
+    report = "fragment 1 a\nfragment ZZZ w\nfragment 1 i\nfragment 2 b\nfragment ZZZ v u\n"
+    Exec.register("check", script(:quick, report))
+    expected = """
+      district 1: split into 2 pieces
+        piece 1: a
+        piece 2: i
+      district ZZZ: water, 3 precincts
+      district 2: contiguous
+
+      """
+    expect output_and_code("--allow allow --water ZZZ") == (expected, 1)
+  })
+}
+
+test "a ferry can cross a lake whose own check doesn't finish" with scenarios {
+  with_state("a X w\nw Lake i\ni Y\n", "w ZZZ\na 1\ni 1\n", () => {
+    write_file("allow", "i a ferry\n")
+    Exec.register_once("check", script(:quick, "fragment 1 a\nlink a Lake\n"))
+    Exec.register_once("check", script(:fails_late, ""))
+    Exec.register_once("check", script(:quick, "fragment 1 i\nlink i Lake\n"))
+    expected = """
+      district ZZZ: water, 1 precinct
+      district 1: joined by 1 allowance
+        allowance i a: ferry
+
+      """
+    expect output_and_code("--allow allow --water ZZZ") == (expected, 0)
+  })
+}
+
+test "an allowance doesn't excuse a fragment that borders don't connect" with scenarios {
+  with_state("a X b\ni X\nb Y\nk Y\n", "a 1\ni 1\nb 2\nk 2\n", () => {
+    write_file("allow", "a i ferry\nb k bridge\n")
+    Exec.register_once("check", script(:quick, "fragment 1 a i\nlink a Y\n"))
+    Exec.register_once("check", script(:quick, "fragment 2 b\nfragment 2 k\nlink b X\n"))
+    expected = """
+      district 1: unknown
+        county X sent output that can't be read
+      district 2: joined by 1 allowance
+        allowance b k: bridge
+
+      """
+    expect output_and_code("--allow allow --water ZZZ") == (expected, 3)
+  })
+}
+
+test "a private-use character that stands for an invalid byte is replaced in a reason"
+    with scenarios {
+  with_state("a X\ni X\n", "a 1\ni 1\n", () => {
+    write_file("allow", "a i ferry\u{10fe9b}\n")
+    Exec.register("check", script(:quick, "fragment 1 a\nfragment 1 i\n"))
+    expect output_and_code("--allow allow")
+      == ("district 1: joined by 1 allowance\n  allowance a i: ferry\u{fffd}\n", 0)
+  })
+}
+
 // What a fake checker does. Each one prints a correct report first, unless it's cut short.
 table Behavior | problem: Str? {
   quick        | none
@@ -277,12 +390,19 @@ fn script(behavior: Behavior, report: Str) -> Script {
 }
 
 // The output and the exit code that the spec calls for.
-fn expected_result(grid: Grid, behaviors: [Behavior; 3], water: grids.Label?) -> (Text, Int) {
+fn expected_result(
+  grid: Grid,
+  behaviors: [Behavior; 3],
+  ferries: [Ferry],
+  water: grids.Label?,
+) -> (Text, Int) {
   if grid.cells.all(cell => water == cell.district) { return ("", 2) }
   var output = "", code = 0
   for district in grid.districts() {
     members = grid.members(district)
-    areas = grids.areas(members)
+    used = grids.used_ferries(members, ferries)
+    used_lines = used.map(ferry => "  allowance p{ferry.from} p{ferry.to}: a ferry\n").join("")
+    areas = grids.areas(members, used)
     var problems = ""
     for county in Set.of(members.map(n => grid.cells[n].county)) {
       if behaviors[county].problem is some(problem) {
@@ -296,11 +416,15 @@ fn expected_result(grid: Grid, behaviors: [Behavior; 3], water: grids.Label?) ->
     } else if not problems.is_empty() {
       output.add("district d{district}: unknown\n{problems}")
       code = 3
-    } else if areas.size == 1 {
+    } else if grids.areas(members).size == 1 {
       output.add("district d{district}: contiguous\n")
+    } else if areas.size == 1 {
+      noun = if used.size == 1 { "allowance" } else { "allowances" }
+      output.add("district d{district}: joined by {used.size} {noun}\n{used_lines}")
     } else {
       output.add("district d{district}: split into {areas.size} pieces\n")
       for index, area in areas { output.add("  piece {index + 1}: {grids.names(area)}\n") }
+      output.add(used_lines)
       code = max(code, 1)
     }
   }
@@ -321,6 +445,28 @@ test "the whole output matches the model, whatever the checkers do" (
 
     var options = "--jobs {jobs + 1} --timeout 10s"
     if water is some(district) { options.add(" --water d{district}") }
-    expect output_and_code(options) == expected_result(grid, behaviors, water)
+    expect output_and_code(options) == expected_result(grid, behaviors, [], water)
+  })
+}
+
+test "the whole output matches the model, whatever is allowed" (
+  grid: Grid,
+  routes: [Ferry; 16],
+  water: grids.Label?,
+  failing: grids.Label?,
+) with scenarios {
+  // A line that names one precinct twice is refused, which other tests cover.
+  ferries = routes.filter(ferry => ferry.from != ferry.to)
+  var behaviors = [Behavior.quick; 3]
+  if failing is some(county) { behaviors[county] = :fails_late }
+  with_state(grid.adjacency(), grid.plan(), () => {
+    write_file("allow", ferries.map(ferry => "p{ferry.from} p{ferry.to} a ferry\n").join(""))
+    for county in grid.counties() {
+      Exec.register_once("check", script(behaviors[county], grid.report(county)))
+    }
+
+    var options = "--allow allow"
+    if water is some(district) { options.add(" --water d{district}") }
+    expect output_and_code(options) == expected_result(grid, behaviors, ferries, water)
   })
 }

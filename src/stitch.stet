@@ -1,8 +1,8 @@
-// Joins fragments across county lines, and judges each district.
+// Joins fragments across county lines, and then pieces by allowances, and judges each district.
 part areas
 
 import graph
-import ./exceptions { Exceptions }
+import ./exceptions { Allowance, Exceptions }
 import ./findings { Findings }
 import ./state_map {
   CountyId, DistrictId, PrecinctId, StateMap, cuts_no_border, has_no_repeats, is_one_area,
@@ -10,7 +10,8 @@ import ./state_map {
 
 pub type Verdict =
   | contiguous
-  | split(pieces: List<List<PrecinctId>>)
+  | joined(used: List<Allowance>)
+  | split(pieces: List<List<PrecinctId>>, used: List<Allowance>)
   | unknown(unfinished: List<CountyId>)
   | water
 
@@ -102,7 +103,8 @@ spec fn is_right(found: Findings, district: DistrictId, verdict: Verdict) -> Boo
       not is_finished(found, district) and are_at_fault(found, district, counties)
     :contiguous =>
       is_finished(found, district) and is_connected(found, found.map.districts[district].precincts)
-    :split(pieces) => is_finished(found, district)
+    :joined(_) => is_finished(found, district)
+    :split(pieces, _) => is_finished(found, district)
       and pieces.size > 1
       and are_separate_pieces(found, district, pieces)
   }
@@ -117,9 +119,11 @@ pub fn verdicts(found: Findings, excused: Exceptions = Exceptions {}) -> List<Ve
     right_verdict_matches_map(found, district, verdict)
   }
 
-  group_of = groups(found)
+  (group_of, used) = apply_allowances(found, groups(found), excused.allowances)
+  used_in = used.group_by(allowance => found.map.precincts[allowance.from].district)
   List.filled_by(found.map.districts.size, district => {
-    if excused.water == district { :water } else { judge(found, group_of, district) }
+    if excused.water == district { return :water }
+    judge(found, group_of, used_in.get(district) else [], district)
   })
 }
 
@@ -217,7 +221,24 @@ fn merge(count: Size, pairs: [(Size, Size)]) -> List<Size> {
   sets.labels(count)
 }
 
-fn judge(found: Findings, group_of: [Size], district: DistrictId) -> Verdict {
+// Merges the groups that allowances connect. Also returns the allowances that it took, in order.
+fn apply_allowances(
+  found: Findings,
+  group_of: [Size],
+  allowances: [Allowance],
+) -> (List<Size>, List<Allowance>) {
+  precincts = found.map.precincts
+  var sets = graph.UnionFind.new(), used = List<Allowance>()
+  for allowance in allowances {
+    if precincts[allowance.from].district != precincts[allowance.to].district { continue }
+    if sets.union(group_of[allowance.from], group_of[allowance.to]) { used.push(allowance) }
+  }
+
+  merged = sets.labels(group_of.size)
+  (group_of.map(group => merged[group]), used)
+}
+
+fn judge(found: Findings, group_of: [Size], used: [Allowance], district: DistrictId) -> Verdict {
   proved require are_groups(found, group_of) and district < found.map.districts.size
   claim is_right(found, district, result) and result is not :water
 
@@ -225,7 +246,8 @@ fn judge(found: Findings, group_of: [Size], district: DistrictId) -> Verdict {
   if not unfinished.is_empty() { return :unknown(unfinished) }
 
   pieces = split_by_group(found.map.districts[district].precincts, group_of)
-  if pieces.size > 1 { :split(pieces) } else { :contiguous }
+  if pieces.size > 1 { return :split(pieces, used) }
+  if used.is_empty() { :contiguous } else { :joined(used) }
 }
 
 fn unfinished_counties(found: Findings, district: DistrictId) -> List<CountyId> {

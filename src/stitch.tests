@@ -25,7 +25,7 @@ test "two fragments of one county can be joined through another county" {
 test "a link through another district joins nothing" {
   reports = ["fragment 1 a1\nfragment 1 a2\nlink a1 B\nlink a2 B", "fragment 2 b\nlink b A"]
   expect judge_reports("a1 A b\na2 A b\nb B", "a1 1\na2 1\nb 2", reports)
-    == [:split([[0], [1]]), :contiguous]
+    == [:split([[0], [1]], []), :contiguous]
 }
 
 test "a link joins only the precincts that it touches in the far county" {
@@ -34,7 +34,7 @@ test "a link joins only the precincts that it touches in the far county" {
     "fragment 1 b1\nfragment 1 b2\nlink b1 A\nlink b2 A",
   ]
   expect judge_reports("a1 A b1\na2 A b2\nb1 B\nb2 B", "a1 1\na2 1\nb1 1\nb2 1", reports)
-    == [:split([[0, 2], [1, 3]])]
+    == [:split([[0, 2], [1, 3]], [])]
 }
 
 test "a check that parts two touching precincts can't get a district called split" {
@@ -78,7 +78,7 @@ test "stitching agrees with a flood fill of the whole state" (grid: Grid, broken
     } else if areas.size == 1 {
       expect actual[id] == :contiguous
     } else {
-      expect actual[id] is :split(pieces) and "{pieces}" == "{areas}"
+      expect actual[id] is :split(pieces, []) and "{pieces}" == "{areas}"
     }
   }
 }
@@ -105,7 +105,7 @@ test "whatever fragments the checks make up, a district gets the right answer or
     } else if areas.size == 1 {
       expect verdict == :contiguous
     } else {
-      expect verdict is :split(pieces) and "{pieces}" == "{areas}"
+      expect verdict is :split(pieces, []) and "{pieces}" == "{areas}"
     }
   }
 }

@@ -1,6 +1,8 @@
 // Turns the verdicts into what the reviewer sees.
 import printf
+import ./exceptions { Allowance }
 import ./findings { Findings }
+import ./state_map { StateMap }
 import ./stitch { Verdict }
 
 pub fn text(found: Findings, verdicts: [Verdict]) -> Text {
@@ -10,12 +12,17 @@ pub fn text(found: Findings, verdicts: [Verdict]) -> Text {
     output.add("district {map.districts[district].name}: ")
     match verdict {
       :contiguous => output.add("contiguous\n")
-      :split(pieces) => {
+      :joined(used) => {
+        output.add("joined by {counted(used.size, "allowance")}\n{allowance_lines(map, used)}")
+      }
+      :split(pieces, used) => {
         output.add("split into {pieces.size} pieces\n")
         for index, piece in pieces {
           names = piece.map(id => map.precincts[id].name[..])
           output.add("  piece {index + 1}: {names.join(" ")}\n")
         }
+
+        output.add(allowance_lines(map, used))
       }
       :unknown(counties) => {
         output.add("unknown\n")
@@ -24,23 +31,38 @@ pub fn text(found: Findings, verdicts: [Verdict]) -> Text {
         }
       }
       :water => {
-        size = map.districts[district].precincts.size
-        output.add("water, {size} {if size == 1 { "precinct" } else { "precincts" }}\n")
+        output.add("water, {counted(map.districts[district].precincts.size, "precinct")}\n")
       }
     }
   }
 
-  // Names have no control characters, but may have the private-use ones that stand for raw bytes.
+  // The files have no control characters, but may have private-use ones that stand for raw bytes.
   output.split('\n').map(line => printf.replace_control_chars(line)).join("\n")
 }
 
+// Unlike `with_noun`, this puts no commas in the number.
+fn counted(count: Int, noun: Str) -> Text {
+  if count == 1 { "1 {noun}" } else { "{count} {noun}s" }
+}
+
+fn allowance_lines(map: StateMap, used: [Allowance]) -> Text {
+  var lines = ""
+  for allowance in used {
+    from = map.precincts[allowance.from].name
+    to = map.precincts[allowance.to].name
+    lines.add("  allowance {from} {to}: {allowance.reason}\n")
+  }
+
+  lines
+}
+
 pub fn exit_code(verdicts: [Verdict]) -> u8 {
-  claim (result == 0) == every verdict in verdicts { verdict is :contiguous | :water }
+  claim (result == 0) == every verdict in verdicts { verdict is :contiguous | :joined(_) | :water }
   claim (result == 3) == any verdict in verdicts { verdict is :unknown(_) }
   claim (result == 1)
-    == ((any verdict in verdicts { verdict is :split(_) })
+    == ((any verdict in verdicts { verdict is :split(_, _) })
       and every verdict in verdicts { verdict is not :unknown(_) })
 
   if verdicts.any(verdict => verdict is :unknown(_)) { return 3 }
-  if verdicts.any(verdict => verdict is :split(_)) { 1 } else { 0 }
+  if verdicts.any(verdict => verdict is :split(_, _)) { 1 } else { 0 }
 }
