@@ -76,6 +76,37 @@ def check_lake(counties, shore=400_000):
     assert ran.stdout == "district 1: contiguous\n", ran.stdout
 
 
+def check_islands(count, district_count):
+    """Nothing touches. Ferries chain each district's islands, and district 0 is water."""
+    with open("adjacency", "w") as adjacency, open("plan", "w") as plan:
+        for n in range(count):
+            adjacency.write(f"p{n} c{n % 50}\n")
+            plan.write(f"p{n} {n % district_count}\n")
+
+    ferries = [[] for _ in range(district_count)]
+    with open("allow", "w") as allow:
+        for n in reversed(range(count - district_count)):
+            near, far = f"p{n}", f"p{n + district_count}"
+            allow.write(f"{near} p{n + 1} to another district\n")
+            allow.write(f"{far} {near} ferry {n}\n{near} {far} ferry back\n")
+            ferries[n % district_count].append(f"  allowance {far} {near}: ferry {n}\n")
+
+    expected = [f"district 0: water, {count // district_count} precincts\n"]
+    for district in range(1, district_count):
+        expected.append(f"district {district}: joined by {len(ferries[district])} allowances\n")
+        expected += ferries[district]
+
+    command = [os.environ["PROGRAM"], "--adjacency", "adjacency", "--plan", "plan"]
+    command += ["--allow", "allow", "--water", "0", "awk", "-f", CHECKER]
+    began = time.monotonic()
+    ran = subprocess.run(command, capture_output=True, text=True, timeout=60)
+    print(f"{count} islands in {district_count} districts: {time.monotonic() - began:.1f} s")
+    assert ran.returncode == 0, (ran.returncode, ran.stderr[-1000:])
+    assert ran.stdout == "".join(expected)
+
+
+check_islands(300_000, district_count=2)
+check_islands(300_000, district_count=100_000)
 check_lake(["west", "east"])
 check_lake(["west"])
 check_lake([f"c{n}" for n in range(100)])
