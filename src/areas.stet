@@ -6,33 +6,92 @@ spec fn members(found: Findings, district: DistrictId) -> [PrecinctId] {
   if district < found.map.districts.size { found.map.districts[district].precincts } else { [] }
 }
 
+// Whether the map's borders between these precincts connect them, with these allowances' help.
+spec fn is_one_area_with(map: StateMap, ids: [PrecinctId], used: [Allowance]) -> Bool {
+  every side: List<Bool> {
+    if cuts_no_border(map, ids, side) and cuts_no_allowance(side, used) {
+      every a in ids {
+        every b in ids { side.get(a) == side.get(b) }
+      }
+    }
+  }
+}
+
 // Whatever the checks reported, a district that gets an answer is called contiguous exactly when it
-// is, and each piece of a split one is connected.
+// is, and each piece of a split one is connected. A joined one is connected by its allowances, and
+// wouldn't be without any one of them.
 spec fn matches_map(found: Findings, district: DistrictId, verdict: Verdict) -> Bool {
-  is_whole = is_one_area(found.map, members(found, district))
+  ids = members(found, district)
+  is_whole = is_one_area(found.map, ids)
   match verdict {
     :water => true
     :unknown(_) => not is_finished(found, district)
     :contiguous => is_whole
-    :joined(_) => not is_whole
-    :split(pieces, _) => not is_whole and every piece in pieces { is_one_area(found.map, piece) }
+    :joined(used) => not is_whole and is_one_area_with(found.map, ids, used) and every one in used {
+      not is_one_area_with(found.map, ids, used.filter(other => other != one))
+    }
+    :split(pieces, used) => not is_whole
+      and every piece in pieces { is_one_area_with(found.map, piece, used) }
   }
 }
 
-proof fn right_verdict_matches_map(found: Findings, district: DistrictId, verdict: Verdict) {
-  require is_right(found, district, verdict)
+proof fn right_verdict_matches_map(
+  found: Findings,
+  allowances: [Allowance],
+  district: DistrictId,
+  verdict: Verdict,
+) {
+  require is_right(found, allowances, district, verdict)
   claim matches_map(found, district, verdict)
 
+  ids = members(found, district)
   match verdict {
-    :water | :joined(_) | :unknown(_) => {}
-    :contiguous => joined_is_one_area(found, district, members(found, district))
-    :split(pieces, _) => {
-      pieces_are_not_one_area(found, district, pieces)
-
-      // No border leads out of a piece, so the argument for a whole district works for one too.
-      prove every piece in pieces { is_one_area(found.map, piece) } by {
-        joined_is_one_area(found, district, piece)
+    :water | :unknown(_) => {}
+    :contiguous => joined_is_one_area(found, district, ids, [])
+    :joined(used) => {
+      joined_is_one_area(found, district, ids, used)
+      prove every one in used {
+        not is_one_area_with(found.map, ids, used.filter(other => other != one))
+      } by {
+        needed_is_missed(found, district, used, one)
       }
+
+      needed_is_missed(found, district, used, used[0])
+    }
+    :split(pieces, used) => {
+      pieces_are_not_one_area(found, district, pieces, used)
+
+      // Nothing leads out of a piece, so the argument for a whole district works for one too.
+      prove every piece in pieces { is_one_area_with(found.map, piece, used) } by {
+        joined_is_one_area(found, district, piece, used)
+      }
+    }
+  }
+}
+
+// In a finished district, a division that cuts no fragment and no link cuts no border.
+proof fn needed_is_missed(
+  found: Findings,
+  district: DistrictId,
+  used: [Allowance],
+  one: Allowance,
+) {
+  require is_finished(found, district) and are_needed(found, used)
+  require used.has(one) and lies_in(found.map, one, district)
+  claim not is_one_area_with(
+    found.map,
+    members(found, district),
+    used.filter(other => other != one),
+  )
+  claim not is_one_area(found.map, members(found, district))
+
+  ids = members(found, district)
+  prove ids.has(one.from) and ids.has(one.to)
+  prove every side: List<Bool> {
+    if cuts_only(found, side, used, one) {
+      cuts_no_border(found.map, ids, side)
+        and cuts_no_allowance(side, used.filter(other => other != one))
+        and is_cut(one, side)
     }
   }
 }
@@ -42,8 +101,9 @@ proof fn pieces_are_not_one_area(
   found: Findings,
   district: DistrictId,
   pieces: [List<PrecinctId>],
+  used: [Allowance],
 ) {
-  require pieces.size > 1 and are_separate_pieces(found, district, pieces)
+  require pieces.size > 1 and are_separate_pieces(found, district, pieces, used)
   require district < found.map.districts.size
   claim not is_one_area(found.map, members(found, district))
 
@@ -62,12 +122,21 @@ spec fn is_closed(found: Findings, district: DistrictId, ids: [PrecinctId]) -> B
 }
 
 // A division that cuts no border among `ids` cuts no fragment there, and no link.
-proof fn joined_is_one_area(found: Findings, district: DistrictId, ids: [PrecinctId]) {
-  require is_connected(found, ids) and is_closed(found, district, ids)
-  claim is_one_area(found.map, ids)
+proof fn joined_is_one_area(
+  found: Findings,
+  district: DistrictId,
+  ids: [PrecinctId],
+  used: [Allowance],
+) {
+  require is_connected(found, ids, used) and is_closed(found, district, ids)
+  require every allowance in used {
+    lies_in(found.map, allowance, district) and ids.has(allowance.from) == ids.has(allowance.to)
+  }
+
+  claim is_one_area_with(found.map, ids, used)
 
   prove every side: List<Bool> {
-    if cuts_no_border(found.map, ids, side) {
+    if cuts_no_border(found.map, ids, side) and cuts_no_allowance(side, used) {
       every a in ids {
         every b in ids { side.get(a) == side.get(b) }
       }
@@ -76,5 +145,6 @@ proof fn joined_is_one_area(found: Findings, district: DistrictId, ids: [Precinc
     inside = range_list(0, side.size).map(id => ids.has(id) and side[id])
     prove findings.cuts_no_district(found.map, inside)
     prove is_clean_cut(found, inside)
+    prove cuts_no_allowance(inside, used)
   }
 }

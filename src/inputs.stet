@@ -101,10 +101,46 @@ pub fn read_map(adjacency: Str, plan: Str, allowances: Str = "") -> StateMap {
   StateMap.new(precincts, counties.names(), districts.names())
 }
 
+spec fn is_valid_allowance(map: StateMap, text: Str) -> Bool {
+  text.word_list() is [first, second, _, ..]
+    and first != second
+    and (any name, _ in map.ids { name == first })
+    and any name, _ in map.ids { name == second }
+}
+
+spec fn is_written_as(map: StateMap, allowance: Allowance, text: Str) -> Bool {
+  text.word_list() is [first, second, _, ..]
+    and map.precincts.get(allowance.from) is some(from)
+    and map.precincts.get(allowance.to) is some(to)
+    and from.name == first
+    and to.name == second
+}
+
+// Whether the lines and the allowances name the same pairs of precincts.
+spec fn are_written_as(map: StateMap, allowances: [Allowance], lines: [Str]) -> Bool {
+  (every allowance in allowances {
+    any text in lines { is_written_as(map, allowance, text) }
+  })
+    and every text in lines {
+      text.word_list().is_empty()
+        or any allowance in allowances { is_written_as(map, allowance, text) }
+    }
+}
+
 // Returns the allowances in the file's order.
 pub fn read_allowances(map: StateMap, file: Str) -> List<Allowance> {
+  claim succeeds
+    == every text in file.lines() { text.word_list().is_empty() or is_valid_allowance(map, text) }
+  claim if succeeds { are_written_as(map, result, file.lines()) }
+
   var allowances = List<Allowance>()
   for index, text in file.lines() {
+    invariant every done in file.lines()[..index] {
+      done.word_list().is_empty() or is_valid_allowance(map, done)
+    }
+
+    invariant are_written_as(map, allowances, file.lines()[..index])
+
     line = index + 1
     words = text.words().list()
     if words.is_empty() { continue }

@@ -1,8 +1,10 @@
 // Joins fragments across county lines, and then pieces by allowances, and judges each district.
-part areas
+part areas, lemmas
 
 import graph
-import ./exceptions { Allowance, Exceptions }
+import ./exceptions {
+  Allowance, Exceptions, cuts_no_allowance, is_cut, is_in_one_district, lies_in,
+}
 import ./findings { Findings }
 import ./state_map {
   CountyId, DistrictId, PrecinctId, StateMap, cuts_no_border, has_no_repeats, is_one_area,
@@ -44,12 +46,49 @@ spec fn is_clean_cut(found: Findings, side: [Bool]) -> Bool {
   }
 }
 
-spec fn is_connected(found: Findings, ids: [PrecinctId]) -> Bool {
+spec fn is_connected(found: Findings, ids: [PrecinctId], used: [Allowance]) -> Bool {
   every side: List<Bool> {
-    if is_clean_cut(found, side) {
+    if is_clean_cut(found, side) and cuts_no_allowance(side, used) {
       every a in ids {
         every b in ids { side.get(a) == side.get(b) }
       }
+    }
+  }
+}
+
+spec fn cuts_only(found: Findings, side: [Bool], used: [Allowance], one: Allowance) -> Bool {
+  is_clean_cut(found, side) and every other in used { is_cut(other, side) == (other == one) }
+}
+
+// Whether each allowance is all that holds some two areas together.
+spec fn are_needed(found: Findings, used: [Allowance]) -> Bool {
+  used.all_distinct(allowance => allowance) and every one in used {
+    any side: List<Bool> { cuts_only(found, side, used, one) }
+  }
+}
+
+// Whether those that were used are among the allowances, lie in the district and are all needed.
+spec fn are_used_fairly(
+  found: Findings,
+  allowances: [Allowance],
+  district: DistrictId,
+  used: [Allowance],
+) -> Bool {
+  are_needed(found, used) and every allowance in used {
+    allowances.has(allowance) and lies_in(found.map, allowance, district)
+  }
+}
+
+// Whether none of the district's allowances, used or not, leads from one piece to another.
+spec fn are_kept_apart(
+  map: StateMap,
+  allowances: [Allowance],
+  district: DistrictId,
+  pieces: [List<PrecinctId>],
+) -> Bool {
+  every allowance in allowances {
+    if lies_in(map, allowance, district) {
+      every piece in pieces { piece.has(allowance.from) == piece.has(allowance.to) }
     }
   }
 }
@@ -77,6 +116,7 @@ spec fn are_separate_pieces(
   found: Findings,
   district: DistrictId,
   pieces: [List<PrecinctId>],
+  used: [Allowance],
 ) -> Bool {
   map = found.map
   (every id, precinct in map.precincts {
@@ -88,25 +128,38 @@ spec fn are_separate_pieces(
       }
     })
     and every piece in pieces {
-      piece.size > 0 and has_no_repeats(piece) and is_connected(found, piece) and every a in piece {
-        a < map.precincts.size and every b in 0..map.precincts.size {
-          if touches(map, a, b) or found.fragment_of.get(a) == some(some(b)) { piece.has(b) }
+      piece.size > 0
+        and has_no_repeats(piece)
+        and is_connected(found, piece, used)
+        and every a in piece {
+          a < map.precincts.size and every b in 0..map.precincts.size {
+            if touches(map, a, b) or found.fragment_of.get(a) == some(some(b)) { piece.has(b) }
+          }
         }
-      }
     }
 }
 
-spec fn is_right(found: Findings, district: DistrictId, verdict: Verdict) -> Bool {
+spec fn is_right(
+  found: Findings,
+  allowances: [Allowance],
+  district: DistrictId,
+  verdict: Verdict,
+) -> Bool {
   district < found.map.districts.size and match verdict {
     :water => true
     :unknown(counties) =>
       not is_finished(found, district) and are_at_fault(found, district, counties)
     :contiguous =>
-      is_finished(found, district) and is_connected(found, found.map.districts[district].precincts)
-    :joined(_) => is_finished(found, district)
-    :split(pieces, _) => is_finished(found, district)
+      is_finished(found, district) and is_connected(found, members(found, district), [])
+    :joined(used) => is_finished(found, district)
+      and used.size > 0
+      and are_used_fairly(found, allowances, district, used)
+      and is_connected(found, members(found, district), used)
+    :split(pieces, used) => is_finished(found, district)
       and pieces.size > 1
-      and are_separate_pieces(found, district, pieces)
+      and are_used_fairly(found, allowances, district, used)
+      and are_separate_pieces(found, district, pieces, used)
+      and are_kept_apart(found.map, allowances, district, pieces)
   }
 }
 
@@ -114,21 +167,56 @@ spec fn is_right(found: Findings, district: DistrictId, verdict: Verdict) -> Boo
 pub fn verdicts(found: Findings, excused: Exceptions = Exceptions {}) -> List<Verdict> {
   claim result.size == found.map.districts.size
   claim every district, verdict in result { (verdict is :water) == (excused.water == district) }
-  claim every district, verdict in result { is_right(found, district, verdict) }
+  claim every district, verdict in result { is_right(found, excused.allowances, district, verdict) }
   claim every district, verdict in result { matches_map(found, district, verdict) } by {
-    right_verdict_matches_map(found, district, verdict)
+    right_verdict_matches_map(found, excused.allowances, district, verdict)
+  }
+
+  // Apart from the water, what's excused has no say in which districts are unknown or contiguous.
+  claim every district, verdict in result {
+    if verdict is not :water {
+      (verdict is not :unknown(_)) == is_finished(found, district)
+        and (verdict is :contiguous)
+          == (is_finished(found, district) and is_one_area(found.map, members(found, district)))
+    }
   }
 
   (group_of, used) = apply_allowances(found, groups(found), excused.allowances)
-  used_in = used.group_by(allowance => found.map.precincts[allowance.from].district)
+  used_in = by_district(found.map, used)
   List.filled_by(found.map.districts.size, district => {
     if excused.water == district { return :water }
-    judge(found, group_of, used_in.get(district) else [], district)
+    own = used_in.get(district) else []
+    proof own_allowances_are_enough(found, group_of, used, district, own)
+    proof some_are_needed(found, used, own)
+    judge(found, excused.allowances, group_of, own, district)
   })
 }
 
-// Whether two precincts have the same number exactly when fragments and links connect them.
-spec fn are_groups(found: Findings, group_of: [Size]) -> Bool {
+// Whether two precincts have the same number exactly when fragments, links and these allowances
+// connect them.
+spec fn are_groups(found: Findings, group_of: [Size], used: [Allowance]) -> Bool {
+  count = group_of.size
+  count == found.map.precincts.size
+    and (every a in 0..count {
+      every b in 0..count {
+        if is_joined(found, a, b) { group_of[a] == group_of[b] }
+      }
+    })
+    and (every allowance in used { group_of.get(allowance.from) == group_of.get(allowance.to) })
+    and every side: List<Bool> {
+      if is_clean_cut(found, side) and cuts_no_allowance(side, used) {
+        every a in 0..count { side.get(group_of[a]) == side[a] }
+      }
+    }
+}
+
+// The same for one district's precincts, with only its own allowances.
+spec fn are_district_groups(
+  found: Findings,
+  group_of: [Size],
+  district: DistrictId,
+  used: [Allowance],
+) -> Bool {
   count = group_of.size
   count == found.map.precincts.size
     and (every a in 0..count {
@@ -137,14 +225,18 @@ spec fn are_groups(found: Findings, group_of: [Size]) -> Bool {
       }
     })
     and every side: List<Bool> {
-      if is_clean_cut(found, side) {
-        every a in 0..count { side.get(group_of[a]) == side[a] }
+      if is_clean_cut(found, side) and cuts_no_allowance(side, used) {
+        every a in members(found, district) {
+          every b in members(found, district) {
+            if group_of.get(a) == group_of.get(b) { side.get(a) == side.get(b) }
+          }
+        }
       }
     }
 }
 
 fn groups(found: Findings) -> List<Size> {
-  claim are_groups(found, result)
+  claim are_groups(found, result, [])
 
   merge(found.map.precincts.size, joins(found))
 }
@@ -221,26 +313,99 @@ fn merge(count: Size, pairs: [(Size, Size)]) -> List<Size> {
   sets.labels(count)
 }
 
+// Whether each allowance within one district has the same number at both ends.
+spec fn are_applied(map: StateMap, allowances: [Allowance], group_of: [Size]) -> Bool {
+  every allowance in allowances {
+    if is_in_one_district(map, allowance) {
+      group_of.get(allowance.from) == group_of.get(allowance.to)
+    }
+  }
+}
+
 // Merges the groups that allowances connect. Also returns the allowances that it took, in order.
 fn apply_allowances(
   found: Findings,
   group_of: [Size],
   allowances: [Allowance],
 ) -> (List<Size>, List<Allowance>) {
+  proved require are_groups(found, group_of, [])
+  claim are_groups(found, result.0, result.1) and are_applied(found.map, allowances, result.0)
+  claim are_needed(found, result.1)
+  claim every allowance in result.1 {
+    allowances.has(allowance) and is_in_one_district(found.map, allowance)
+  }
+
   precincts = found.map.precincts
   var sets = graph.UnionFind.new(), used = List<Allowance>()
-  for allowance in allowances {
+  for at, allowance in allowances {
+    invariant every taken in used {
+      allowances.has(taken) and is_in_one_district(found.map, taken)
+    }
+
+    invariant every taken in used { are_merged(sets, group_of, taken) }
+    invariant every done in allowances[..at] {
+      if is_in_one_district(found.map, done) { are_merged(sets, group_of, done) }
+    }
+
+    invariant every side: List<Bool> {
+      if is_clean_cut(found, side) and cuts_no_allowance(side, used) {
+        every n in 0..group_of.size { side.get(sets.smallest_in_set(n)) == side.get(n) }
+      }
+    }
+
+    invariant are_needed(found, used)
+
     if precincts[allowance.from].district != precincts[allowance.to].district { continue }
-    if sets.union(group_of[allowance.from], group_of[allowance.to]) { used.push(allowance) }
+
+    // Until this one is taken, nothing leads out of the set that it starts in.
+    spec start = sets.smallest_in_set(group_of[allowance.from])
+    spec apart = group_of.map(group => sets.smallest_in_set(group) == start)
+    if sets.union(group_of[allowance.from], group_of[allowance.to]) {
+      proof one_more_is_needed(found, used, allowance, apart)
+      used.push(allowance)
+    }
   }
 
   merged = sets.labels(group_of.size)
   (group_of.map(group => merged[group]), used)
 }
 
-fn judge(found: Findings, group_of: [Size], used: [Allowance], district: DistrictId) -> Verdict {
-  proved require are_groups(found, group_of) and district < found.map.districts.size
-  claim is_right(found, district, result) and result is not :water
+spec fn are_merged(sets: graph.UnionFind, group_of: [Size], allowance: Allowance) -> Bool {
+  group_of.get(allowance.from) is some(a)
+    and group_of.get(allowance.to) is some(b)
+    and sets.smallest_in_set(a) == sets.smallest_in_set(b)
+}
+
+fn by_district(map: StateMap, used: [Allowance]) -> Map<DistrictId, List<Allowance>> {
+  proved require every allowance in used { is_in_one_district(map, allowance) }
+  claim every allowance in used {
+    result.get(map.precincts[allowance.from].district) is some(own) and own.has(allowance)
+  }
+
+  claim every district, own in result {
+    every allowance in own { used.has(allowance) and lies_in(map, allowance, district) }
+  }
+
+  claim if used.all_distinct(allowance => allowance) {
+    every _, own in result { own.all_distinct(allowance => allowance) }
+  }
+
+  used.group_by(allowance => map.precincts[allowance.from].district)
+}
+
+// `used` has just this district's allowances.
+fn judge(
+  found: Findings,
+  allowances: [Allowance],
+  group_of: [Size],
+  used: [Allowance],
+  district: DistrictId,
+) -> Verdict {
+  proved require district < found.map.districts.size
+  proved require are_district_groups(found, group_of, district, used)
+  proved require are_applied(found.map, allowances, group_of)
+  proved require are_used_fairly(found, allowances, district, used)
+  claim is_right(found, allowances, district, result) and result is not :water
 
   unfinished = unfinished_counties(found, district)
   if not unfinished.is_empty() { return :unknown(unfinished) }
