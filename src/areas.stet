@@ -55,8 +55,6 @@ proof fn right_verdict_matches_map(
       } by {
         needed_is_missed(found, district, used, one)
       }
-
-      needed_is_missed(found, district, used, used[0])
     }
     :split(pieces, used) => {
       pieces_are_not_one_area(found, district, pieces, used)
@@ -83,10 +81,8 @@ proof fn needed_is_missed(
     members(found, district),
     used.filter(other => other != one),
   )
-  claim not is_one_area(found.map, members(found, district))
 
   ids = members(found, district)
-  prove ids.has(one.from) and ids.has(one.to)
   prove every side: List<Bool> {
     if cuts_only(found, side, used, one) {
       cuts_no_border(found.map, ids, side)

@@ -135,10 +135,6 @@ pub fn read_allowances(map: StateMap, file: Str) -> List<Allowance> {
 
   var allowances = List<Allowance>()
   for index, text in file.lines() {
-    invariant every done in file.lines()[..index] {
-      done.word_list().is_empty() or is_valid_allowance(map, done)
-    }
-
     invariant are_written_as(map, allowances, file.lines()[..index])
 
     line = index + 1

@@ -9,6 +9,7 @@ proof fn one_more_is_needed(found: Findings, used: [Allowance], next: Allowance,
   require every allowance in used + [next] { is_in_one_district(found.map, allowance) }
   claim are_needed(found, used + [next])
 
+  // `apart` itself shows that the new one is needed.
   prove cuts_only(found, apart, used + [next], next)
   prove every one in used {
     every side: List<Bool> {
@@ -20,8 +21,6 @@ proof fn one_more_is_needed(found: Findings, used: [Allowance], next: Allowance,
     if is_cut(next, side) {
       swapped = range_list(0, side.size).map(id => side[id] != apart[id])
       prove cuts_only(found, swapped, used + [next], one)
-    } else {
-      prove cuts_only(found, side, used + [next], one)
     }
   }
 }

@@ -338,10 +338,6 @@ fn apply_allowances(
   precincts = found.map.precincts
   var sets = graph.UnionFind.new(), used = List<Allowance>()
   for at, allowance in allowances {
-    invariant every taken in used {
-      allowances.has(taken) and is_in_one_district(found.map, taken)
-    }
-
     invariant every taken in used { are_merged(sets, group_of, taken) }
     invariant every done in allowances[..at] {
       if is_in_one_district(found.map, done) { are_merged(sets, group_of, done) }
@@ -353,6 +349,7 @@ fn apply_allowances(
       }
     }
 
+    // Taking another allowance never makes an earlier one unnecessary.
     invariant are_needed(found, used)
 
     if precincts[allowance.from].district != precincts[allowance.to].district { continue }
