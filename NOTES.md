@@ -1,5 +1,9 @@
 # Notes
 
+## Open question
+
+- Should a CSV plan be able to name a district `District 1`, with a space? The ticket says that a name is its field's text, exactly. But rule 8 counts a space as invisible, since `1` and `1 ` would pass one district off as two, and spaces separate the words that a checker reads and prints. So for now a district with white space in its name is refused, and is never trimmed. Allowing it would take a change to every checker.
+
 ## Rules that must always hold
 
 1. A district is called contiguous only if links across county lines merge all of its fragments into one group, and only if it's really connected, whatever the checker prints.
@@ -14,6 +18,8 @@
 10. A district is called joined only if its own borders and the allowances printed under it connect all of its precincts, and none of those allowances could be left out.
 11. Apart from the water itself, neither `--allow` nor `--water` changes which districts are called contiguous or unknown.
 12. Water joins nothing, and never causes exit code 1 or 3.
+13. A plan in CSV gets the same results and exit code as the same plan in words.
+14. Only `--csv` makes a file be read as CSV, whatever it's called, and then only the plan.
 
 ## Other rules
 
@@ -23,10 +29,13 @@
 - A border counts for both of its precincts, even if only one of them lists it. A precinct is never its own neighbor, even if it lists itself.
 - The inputs are refused, before any check starts, if there are no precincts, if a precinct is listed twice in a file, if a neighbor has no line of its own, or if the two files don't have the same precincts.
 - Only the first mistake is reported, in this order: an adjacency file or a plan that can't be read as text; an invisible character in the adjacency file, the plan or the allowances; any other mistake in the first two; a file of allowances that can't be read as text, or has a bad line; a plan that's all water.
+- A CSV plan's mistakes are found a line at a time, so a bad row doesn't come ahead of an earlier line's unknown or repeated precinct. Within a line, the order is its quotes, its number of fields, its district, and then its precinct.
 - The message about an invisible character never shows the character itself.
 - A line of allowances is checked even if this plan would ignore it.
 - A report is judged on its water as on its land. So a checker that gets the water wrong makes its county unreadable, and that county's other districts unknown.
-- Blank lines are skipped everywhere, and there are no comments or headers.
+- Blank lines, which have only white space, are skipped everywhere. There are no comments, and only a CSV plan can have a header.
+- A CSV header's fields may be empty or have white space, but no other invisible character. A row of empty fields, such as `,`, isn't a blank line.
+- In a CSV plan, a carriage return that isn't part of a CRLF counts as a space in its field.
 - Districts are printed in the order that the plan first names them. Pieces and their precincts follow the order of the adjacency file.
 - If the system has too few files or processes to start another check, fewer run at once from then on, and the log says so. A county fails for that only if no other check is running.
 - A deadline counts from that county's own start. A check that reaches it is killed with no grace period, and isn't retried.
