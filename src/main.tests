@@ -368,6 +368,24 @@ test "a private-use character that stands for an invalid byte is replaced in a r
   })
 }
 
+test "if --water or --allow is given twice, the last counts" with scenarios {
+  with_state("a X\ni X\nv X\nw X\n", "a 1\ni 1\nv Lake\nw Sea\n", () => {
+    write_file("bridges", "a i bridge\n")
+    write_file("ferries", "a i ferry\n")
+    report = "fragment 1 a\nfragment 1 i\nfragment Lake v\nfragment Sea w\n"
+    Exec.register("check", script(:quick, report))
+    expected = """
+      district 1: joined by 1 allowance
+        allowance a i: ferry
+      district Lake: contiguous
+      district Sea: water, 1 precinct
+
+      """
+    expect output_and_code("--water Lake --allow bridges --water Sea --allow ferries")
+      == (expected, 0)
+  })
+}
+
 // What a fake checker does. Each one prints a correct report first, unless it's cut short.
 table Behavior | problem: Str? {
   quick        | none
