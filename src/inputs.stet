@@ -1,9 +1,12 @@
-// Reads the adjacency file, the plan and the allowances. All are lines of words.
+// Reads the adjacency file, the plan and the allowances. All are lines of words, unless the plan is
+// in CSV.
+import csv
 import ./exceptions { Allowance }
 import ./invisible { is_visible }
 import ./state_map { DistrictId, Precinct, PrecinctId, StateMap }
 
 pub type Source = adjacency | plan | allowances
+pub type PlanFormat = words | csv
 
 // `line` is none if the mistake is something that the file leaves out.
 pub data InvalidInput { source: Source, line: Int?, message: LogLine }
@@ -47,7 +50,12 @@ pub spec fn has_visible_names(map: StateMap) -> Bool {
 }
 
 // The allowances are only searched for invisible characters. `read_allowances` does the rest.
-pub fn read_map(adjacency: Str, plan: Str, allowances: Str = "") -> StateMap {
+pub fn read_map(
+  adjacency: Str,
+  plan: Str,
+  allowances: Str = "",
+  format: PlanFormat = :words,
+) -> StateMap {
   // The map has the precincts and the borders of the adjacency file's rows, and no others.
   claim if succeeds and read_rows(adjacency) returns file_rows {
     result.precincts.size == file_rows.size and every a, precinct in result.precincts {
@@ -63,7 +71,7 @@ pub fn read_map(adjacency: Str, plan: Str, allowances: Str = "") -> StateMap {
     }
   }
 
-  claim if succeeds {
+  claim if succeeds and format == :words {
     every text in plan.lines() {
       if text.word_list() is [name, district] {
         any precinct in result.precincts {
@@ -84,7 +92,11 @@ pub fn read_map(adjacency: Str, plan: Str, allowances: Str = "") -> StateMap {
   ids = precinct_ids(rows)
   neighbors = mutual_neighbors(rows, ids)
   var counties = Numbering {}, districts = Numbering {}, precincts = List<Precinct>()
-  district_of = read_plan(plan, ids, edit districts)
+  district_of = match format {
+    :words => read_plan(plan, ids, edit districts)
+    :csv => read_csv_plan(plan, ids, edit districts)
+  }
+
   for id, row in rows {
     invariant precincts.size == id and every done in 0..id {
       precincts[done].name == rows[done].name
@@ -322,10 +334,61 @@ fn read_plan(
     words = text.words().list()
     if words.is_empty() { continue }
     [name, district] = words else fail invalid(:plan, line, "expected a precinct and its district")
-    id = known_precinct(ids, name, :plan, line)
-    if district_of[id] is not none { fail invalid(:plan, line, "precinct {name} is listed twice") }
+    id = unassigned_precinct(ids, district_of, name, line)
     district_of[id] = districts.number(district)
   }
 
   district_of
+}
+
+fn unassigned_precinct(
+  ids: Map<Text, PrecinctId>,
+  district_of: [DistrictId?],
+  name: Str,
+  line: Int,
+) -> PrecinctId {
+  id = known_precinct(ids, name, :plan, line)
+  if district_of[id] is not none { fail invalid(:plan, line, "precinct {name} is listed twice") }
+  id
+}
+
+// Like `read_plan`, for a plan in CSV.
+fn read_csv_plan(
+  plan: Str,
+  ids: Map<Text, PrecinctId>,
+  edit districts: Numbering,
+) -> List<DistrictId?> {
+  var district_of = List<DistrictId?>.filled(ids.size, none), is_first_row = true
+  for index, text in plan.lines() {
+    line = index + 1
+    if text.trim().is_empty() { continue }
+    (name, district) = read_csv_row(text, line)
+    is_header = is_first_row and not ids.has(name)
+    is_first_row = false
+    if is_header { continue }
+    if district.is_empty() { fail invalid(:plan, line, "precinct {name} has no district") }
+
+    // White space is all that `refuse_invisible` lets by. It would pass "1" and "1 " off as two
+    // districts, and a checker would take "District 1" for two words.
+    if district.chars.any(invisible.is_invisible) {
+      fail invalid(:plan, line, "district {district} has white space in its name")
+    }
+
+    id = unassigned_precinct(ids, district_of, name, line)
+    district_of[id] = districts.number(district)
+  }
+
+  district_of
+}
+
+// Takes one line, since a field never runs on to the next.
+fn read_csv_row(text: Str, line: Int) -> (Text, Text) {
+  // A lone CR is white space, as in the other files, but `csv` would refuse it even in a header.
+  rows = csv.rows(text.replace("\r", " "), ',') catch e {
+    fail invalid(:plan, line, "{e.kind.message()}")
+  }
+
+  [[first, second]] =
+    rows else fail invalid(:plan, line, "expected two fields, a precinct and its district")
+  (first, second)
 }

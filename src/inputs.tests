@@ -33,8 +33,8 @@ test "allowances keep their order and their words, even if they repeat or alread
   ]
 }
 
-fn mistake(adjacency: Str, plan: Str, allowances: Str = "") -> Text {
-  _ = read_allowances(read_map(adjacency, plan, allowances), allowances) catch e {
+fn mistake(adjacency: Str, plan: Str, allowances: Str = "", format: PlanFormat = :words) -> Text {
+  _ = read_allowances(read_map(adjacency, plan, allowances, format), allowances) catch e {
     return "{e.source.name} {e.line else 0}: {e.message.unquoted()}"
   }
 
@@ -110,4 +110,90 @@ test "an invisible character is refused wherever it is, but for one byte-order m
         "{source.name} {line}: it has the invisible character U+{mark.code}"
       }
   }
+}
+
+const pair = "a Ash b\nb Ash\n"
+
+test "a CSV plan gives the same map, whatever its header, quotes and line ends" {
+  start = each("", "\u{feff}", "\u{feff}\r\n \t\n")
+  header =
+    each("", "Id,District\n", "\"Id, 2020\", New\tdistrict\r\r\n", ",\n", "z,1\n\n", "Id,a\n")
+  rows = each("b,2\na,1\n", "\"b\",2\r\n \r\na,\"1\"", "\"b\",\"2\"\n\u{c}\na,1\r\n\r\n")
+  expect read_map(pair, start + header + rows, format: :csv) == read_map(pair, "b 2\na 1\n")
+}
+
+test "a name in CSV is exactly its field's text" {
+  (field, name) = each(
+    ("01", "01"),
+    ("Doña", "Doña"),
+    ("'1';2\\", "'1';2\\"),
+    (`"1,A"`, "1,A"),
+    (`","`, ","),
+    (`"2""B"""`, `2"B"`),
+    ("\"\"\"\"", "\""),
+  )
+  adjacency = "{name} Ash b\nb Ash\n"
+  expect read_map(adjacency, "{field},{field}\nb,1\n", format: :csv)
+    == read_map(adjacency, "{name} {name}\nb 1\n")
+}
+
+fn csv_mistake(plan: Str) -> Text { mistake(pair, plan, format: :csv) }
+
+test "a row that isn't two fields is reported with its line, even if it's the header" {
+  (row, message) = each(
+    ("b", "expected two fields, a precinct and its district"),
+    ("b 1", "expected two fields, a precinct and its district"),
+    (`""`, "expected two fields, a precinct and its district"),
+    (`"b,1"`, "expected two fields, a precinct and its district"),
+    ("b,1,", "expected two fields, a precinct and its district"),
+    ("Id,District,County", "expected two fields, a precinct and its district"),
+    ("Id,District\rb,1", "expected two fields, a precinct and its district"),
+    (`b,"1`, "a quote isn't closed"),
+    (`b,"1""`, "a quote isn't closed"),
+    ("\"Precinct\nId\",District", "a quote isn't closed"),
+    (`b,1"`, "an unquoted cell contains a quote"),
+    (`b, "1"`, "an unquoted cell contains a quote"),
+    (`"b"c,1`, "there's text after a cell's closing quote"),
+    (`Id,"District" `, "there's text after a cell's closing quote"),
+  )
+  expect csv_mistake("\n{row}\na,1\n") == "plan 2: {message}"
+  expect csv_mistake("Id,District\na,1\n\n{row}") == "plan 4: {message}"
+}
+
+test "a district in CSV can't be empty or have white space" {
+  expect csv_mistake(each("a,", `a,""`)) == "plan 1: precinct a has no district"
+  space = each(" ", "\t", "\r", "\u{c}")
+  name = each(space, "{space}1", "1{space}", "District{space}1")
+  message = csv_mistake("a,1\nb," + each(name, "\"{name}\""))
+  expect message.starts_with("plan 2: district ")
+  expect message.ends_with(" has white space in its name")
+}
+
+test "only the first row can be a header" {
+  expect csv_mistake("Id,District\nId,District\na,1\nb,1")
+    == "plan 2: precinct Id isn't in the adjacency file"
+  expect csv_mistake("a,1\nz,1\nb,1") == "plan 2: precinct z isn't in the adjacency file"
+  expect csv_mistake("a,District\na,1\nb,1") == "plan 2: precinct a is listed twice"
+  expect csv_mistake(each("", "Id,District", "A,1\nb,1", "a ,1\nb,1"))
+    == "plan 0: precinct a has no district"
+}
+
+test "a CSV plan's mistakes are reported in the same order as any other's" {
+  expect csv_mistake("\"\n\"a\u{a0}\",1") == "plan 2: it has the invisible character U+00A0"
+  expect csv_mistake("Id\u{ad},District\na,1\nb,1")
+    == "plan 1: it has the invisible character U+00AD"
+  expect csv_mistake("a,1\n\u{feff}b,1") == "plan 2: it has the invisible character U+FEFF"
+  expect mistake("a Ash z\n", "\"", format: :csv)
+    == "adjacency 1: neighbor z has no line of its own"
+  expect csv_mistake("a,1\nz,1\n\"") == "plan 2: precinct z isn't in the adjacency file"
+  expect csv_mistake("a,1\n\"a\",1\nb,") == "plan 2: precinct a is listed twice"
+  expect csv_mistake("a,1\nz,\nz,1") == "plan 2: precinct z has no district"
+  expect mistake(pair, "a,1\n", "oops", :csv) == "plan 0: precinct b has no district"
+}
+
+test "a damaged CSV plan is read or refused, and never crashes" (position: u8, new_byte: u8?) {
+  var bytes = copy "Id,\"District\"\r\n\"a\",\"1,\"\"é\"\"\"\nb,2\n".bytes
+  at = Int(position) % bytes.size
+  if new_byte is some(byte) { bytes[at] = byte } else { bytes.truncate(at) }
+  _ = csv_mistake(bytes.utf8_lossy())
 }
