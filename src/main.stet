@@ -18,6 +18,7 @@ import ./summary
 data Options {
   adjacency: cli.File,     // lines of PRECINCT COUNTY NEIGHBOR...
   plan: cli.File,          // lines of PRECINCT DISTRICT
+  csv: Bool,               // read the plan as CSV, with or without a header
   allow: cli.File?,        // lines of PRECINCT PRECINCT REASON..., such as bridges and ferries
   water: Text?,            // the district that is unassigned water, and gets no verdict
   jobs: Jobs?,             // how many counties to check at once (default: one for each CPU)
@@ -42,16 +43,18 @@ type Timeout = Duration where it > 0s, "has to be more than 0s"
 fn read_inputs(options: Options) -> (StateMap, Exceptions) {
   adjacency = io.read_text(options.adjacency.path())
   plan = io.read_text(options.plan.path())
+  format: inputs.PlanFormat = if options.csv { :csv } else { :words }
   allow = if options.allow is some(file) {
     io.read_text(file.path()) catch e {
-      _ = inputs.read_map(adjacency, plan)  // A mistake in those two files is reported first.
+      // A mistake in those two files is reported first.
+      _ = inputs.read_map(adjacency, plan, format: format)
       fail e
     }
   } else {
     ""
   }
 
-  map = inputs.read_map(adjacency, plan, allow)
+  map = inputs.read_map(adjacency, plan, allow, format)
   allowances = inputs.read_allowances(map, allow)
   water = if options.water is some(name) {
     inputs.find_water(map, system.raw_name_bytes(name))

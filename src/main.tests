@@ -386,6 +386,104 @@ test "if --water or --allow is given twice, the last counts" with scenarios {
   })
 }
 
+const strip = "a Ash b\nb Ash c\nc Birch d\nd Birch\n"
+
+test "--csv reads the plan as CSV, with or without a header" with scenarios {
+  (plan, ash, birch, expected) = each(
+    (
+      "GEOID20,District\na,1\nb,2\nc,2\nd,1\n",
+      "fragment 1 a\nfragment 2 b\n",
+      "fragment 2 c\nfragment 1 d\n",
+      ("district 1: split into 2 pieces\n  piece 1: a\n  piece 2: d\ndistrict 2: contiguous\n", 1),
+    ),
+    (
+      "\"d\",2\nc,2\nb,1\na,1",
+      "fragment 1 a b\n",
+      "fragment 2 c d\n",
+      ("district 2: contiguous\ndistrict 1: contiguous\n", 0),
+    ),
+    (
+      "\u{feff}\r\n\"Precinct ID\",\"District\"\r\n\"a\",\"1\"\r\n\r\nb,01\r\nc,1\r\nd,\"1\"\r\n",
+      "fragment 1 a\nfragment 01 b\n",
+      "fragment 1 c d\n",
+      (
+        "district 1: split into 2 pieces\n  piece 1: a\n  piece 2: c d\ndistrict 01: contiguous\n",
+        1,
+      ),
+    ),
+  )
+  with_state(strip, plan, () => {
+    Exec.register_once("check", script(:quick, "{ash}link b Birch\n"))
+    Exec.register_once("check", script(:quick, "{birch}link c Ash\n"))
+    expect output_and_code("--csv") == expected
+  })
+}
+
+test "the checkers, the water and the other files use a CSV field's text" with scenarios {
+  plan = "Id,District\n\"a,1\",\"1,A\"\nw,\"ZZZ\"\ni,\"1,A\"\nj,\"2\"\"B\"\"\"\n"
+  with_state("a,1 Ash w\nw Ash i\ni Birch j\nj Birch\n", plan, () => {
+    write_file("allow", "a,1 i ferry, summer only\n")
+    Exec.register_once("check", script(:quick, "fragment 1,A a,1\nfragment ZZZ w\nlink w Birch\n"))
+    Exec.register_once("check", script(:quick, "fragment 1,A i\nfragment 2\"B\" j\nlink i Ash\n"))
+    expected = """
+      district 1,A: joined by 1 allowance
+        allowance a,1 i: ferry, summer only
+      district ZZZ: water, 1 precinct
+      district 2"B": contiguous
+
+      """
+    expect output_and_code("--csv --allow allow --water ZZZ") == (expected, 0)
+  })
+}
+
+test "a bad CSV row is refused before any check starts" with scenarios {
+  (plan, message) = each(
+    (
+      "GEOID20,District\na,1\n\nb,1,2\nc,2\nd,2\n",
+      "line 4: expected two fields, a precinct and its district",
+    ),
+    ("GEOID20,District\na,1\nb,\nc,2\nd,2\n", "line 3: precinct b has no district"),
+    ("a,1\nb,\"1\nc,2\nd,2\n", "line 2: a quote isn't closed"),
+    ("a,1\nb,2\nc,2\nd,1 \n", `line 4: district "1 " has white space in its name`),
+  )
+  with_state(strip, plan, () => {
+    expect run_command("{files} --csv check") == refusal("\"plan\", {message}")
+    expect Exec.calls.is_empty()
+  })
+}
+
+test "a CSV field can't send a control character to the terminal" with scenarios {
+  control = each('\t', '\r', '\u{c}', '\u{1b}')
+  with_state("a X\nb X\n", each("a,1\nb,1{control}2\n", "a,1\nb{control}c,2\n"), () => {
+    ran = run_command("{files} --csv check")
+    expect ran.exit_code == 2 and ran.stderr.starts_with(`county-stitch: "plan", line 2: `)
+    expect not ran.stderr.chars.has(control)
+  })
+}
+
+test "allowances that can't be read come after a CSV plan's own mistakes" with scenarios {
+  (plan, expected) = each(
+    ("a,1\n", `"missing": no such file or folder`),
+    ("a 1\n", `"plan", line 1: expected two fields, a precinct and its district`),
+  )
+  with_state("a X\n", plan, () => {
+    expect run_command("{files} --csv --allow missing check") == refusal(expected)
+  })
+}
+
+test "without --csv a plan is words, whatever it's called" with scenarios {
+  with_state("a,1 Ash b\nb Ash\n", "", () => {
+    write_file("plan.csv", "a,1 \"1\"\nb 1\n")
+    Exec.register("check", script(:quick, "fragment \"1\" a,1\nfragment 1 b\n"))
+    ran = run_command("--adjacency map --plan plan.csv check")
+    expect ran.exit_code == 0
+    expect ran.stdout == "district \"1\": contiguous\ndistrict 1: contiguous\n"
+    write_file("plan.csv", "\"a,1\",1\nb,1\n")
+    expect run_command("--adjacency map --plan plan.csv check")
+      == refusal(`"plan.csv", line 1: expected a precinct and its district`)
+  })
+}
+
 // What a fake checker does. Each one prints a correct report first, unless it's cut short.
 table Behavior | problem: Str? {
   quick        | none
