@@ -25,6 +25,28 @@ pub fn Grid.adjacency(self) -> Text {
 
 pub fn Grid.plan(self) -> Text { @all().map(n => "p{n} d{@cells[n].district}\n").join("") }
 
+// How a mapping program writes one row of CSV.
+pub data RowStyle { quotes_precinct: Bool, quotes_district: Bool, ends_in_crlf: Bool }
+
+// A name that has a comma or a quote is always wrapped in quotes.
+fn csv_field(name: Str, is_quoted: Bool) -> Text {
+  if is_quoted or name.has(',') or name.has('"') {
+    "\"" + name.replace("\"", "\"\"") + "\""
+  } else {
+    name
+  }
+}
+
+pub fn csv_row(precinct: Str, district: Str, style: RowStyle) -> Text {
+  end = if style.ends_in_crlf { "\r\n" } else { "\n" }
+  "{csv_field(precinct, style.quotes_precinct)},{csv_field(district, style.quotes_district)}{end}"
+}
+
+pub fn Grid.csv_plan(self, header: RowStyle?, styles: [RowStyle]) -> Text {
+  start = if header is some(style) { csv_row("Precinct ID", "District", style) } else { "" }
+  start + @all().map(n => csv_row("p{n}", "d{@cells[n].district}", styles[n])).join("")
+}
+
 // These two are in the order that they first appear.
 pub fn Grid.counties(self) -> List<Label> { Set.of(@cells.map(cell => cell.county)).keys() }
 pub fn Grid.districts(self) -> List<Label> { Set.of(@cells.map(cell => cell.district)).keys() }

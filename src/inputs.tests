@@ -1,3 +1,4 @@
+import ./grids { RowStyle }
 import ./state_map { Region }
 
 test "a map has each precinct's county, district and neighbors" {
@@ -196,4 +197,61 @@ test "a damaged CSV plan is read or refused, and never crashes" (position: u8, n
   at = Int(position) % bytes.size
   if new_byte is some(byte) { bytes[at] = byte } else { bytes.truncate(at) }
   _ = csv_mistake(bytes.utf8_lossy())
+}
+
+const odd_names = ["1", "a,\"b\"", "01"]
+
+// The last of those names isn't a precinct's.
+const odd_adjacency = "1 Ash a,\"b\"\na,\"b\" Ash\n"
+
+test "a plan has the same map or the same mistake in CSV as in words" (styles: [RowStyle; 4]) {
+  // The header is level with a blank line, so that mistakes have the same line numbers.
+  var in_words = "\n", in_csv = grids.csv_row("Id", "District", styles[3])
+  for at in 0..each(0..=3) {
+    precinct = odd_names[each(0..3)]
+    district = odd_names[each(0..3)]
+    in_words.add("{precinct} {district}\n")
+    in_csv.add(grids.csv_row(precinct, district, styles[at]))
+  }
+
+  expected = mistake(odd_adjacency, in_words)
+  expect mistake(odd_adjacency, in_csv, format: :csv) == expected
+  if expected == "none" {
+    expect read_map(odd_adjacency, in_csv, format: :csv) == read_map(odd_adjacency, in_words)
+  }
+}
+
+fn short_texts(max_size: Int) -> List<Text> {
+  if max_size == 0 { return [""] }
+  var texts: List<Text> = [""]
+  for rest in short_texts(max_size - 1) {
+    for first in ["a", " ", ",", "\""] { texts.push(first + rest) }
+  }
+
+  texts
+}
+
+test "a short line is a row exactly when it's a way to write two fields" {
+  var written = Map<Text, (Text, Text)>()
+  for first in short_texts(6) {
+    for second in short_texts(6 - first.size) {
+      for quotes in 0..4 {
+        style = RowStyle {
+          quotes_precinct: quotes >= 2,
+          quotes_district: quotes % 2 == 1,
+          ends_in_crlf: false,
+        }
+
+        written[grids.csv_row(first, second, style)] = (first, second)
+      }
+    }
+  }
+
+  for text in short_texts(7) {
+    if written.get(text + "\n") is some(fields) {
+      expect read_csv_row(text, 1) == fields
+    } else {
+      expect read_csv_row(text, 1) fails InvalidInput { .. }
+    }
+  }
 }

@@ -586,3 +586,21 @@ test "the whole output matches the model, whatever is allowed" (
     expect output_and_code(options) == expected_result(grid, behaviors, ferries, water)
   })
 }
+
+test "the whole output matches the model, however the plan is written in CSV" (
+  grid: Grid,
+  header: grids.RowStyle?,
+  styles: [grids.RowStyle; 12],
+  behaviors: [Behavior; 3],
+  water: grids.Label?,
+) with scenarios {
+  with_state(grid.adjacency(), grid.csv_plan(header, styles), () => {
+    for county in grid.counties() {
+      Exec.register_once("check", script(behaviors[county], grid.report(county)))
+    }
+
+    var options = "--csv --timeout 10s"
+    if water is some(district) { options.add(" --water d{district}") }
+    expect output_and_code(options) == expected_result(grid, behaviors, [], water)
+  })
+}
