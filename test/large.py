@@ -1,5 +1,6 @@
 #!/usr/bin/env python3
 """Runs the built program on large grids, and compares it with a flood fill of the whole state."""
+import csv
 import os
 import random
 import subprocess
@@ -52,6 +53,12 @@ def check(side, county_side, options):
             county = f"{n // side // county_side}-{n % side // county_side}"
             adjacency.write(f"p{n} {county} {' '.join(f'p{m}' for m in neighbors(n, side))}\n")
             plan.write(f"p{n} {district}\n")
+
+    if "--csv" in options:
+        with open("plan", "w", encoding="utf-8-sig", newline="") as plan:
+            writer = csv.writer(plan, quoting=csv.QUOTE_NONNUMERIC)
+            writer.writerow(["Precinct ID", "District"])
+            writer.writerows((f"p{n}", district) for n, district in enumerate(districts))
 
     command = [os.environ["PROGRAM"], "--adjacency", "adjacency", "--plan", "plan", *options]
     began = time.monotonic()
@@ -111,5 +118,6 @@ check_lake(["west", "east"])
 check_lake(["west"])
 check_lake([f"c{n}" for n in range(100)])
 check(side=1000, county_side=63, options=[])  # More precincts than any state has census blocks.
+check(side=1000, county_side=63, options=["--csv"])
 check(side=320, county_side=320, options=[])  # One county, far larger than a pipe's buffer.
 check(side=160, county_side=10, options=["--jobs", "100"])

@@ -43,6 +43,15 @@ district 2: split into 2 pieces
 district 3: contiguous
 END
 
+# The same plan, as a mapping program exports it.
+mv out in_words
+expect_exit 1 "$PROGRAM" --adjacency adjacency.txt --plan plan.csv --csv awk -f check.awk
+diff in_words out
+
+# Only the last file of allowances is opened.
+echo 'a2 c3 ferry' > ferries
+expect_exit 0 stitch --allow missing --allow ferries awk -f check.awk
+
 # Runs some shell code in place of Cedar's check, and expects just Cedar's districts to be unknown.
 expect_cedar() {
   timeout=$1 code_for_cedar=$2 problem=$3 logged=$4
