@@ -81,6 +81,14 @@ pub fn read_map(
     }
   }
 
+  // In CSV, every precinct has a row, and is in the district that its row names. So no precinct's
+  // row is skipped as a header.
+  claim if succeeds and format == :csv {
+    every precinct in result.precincts {
+      is_placed(plan.lines(), precinct.name, result.districts[precinct.district].name)
+    }
+  }
+
   claim if succeeds { has_visible_names(result) and has_visible_words(allowances) }
 
   // These come first, since an invisible character is often the cause of another mistake.
@@ -108,6 +116,15 @@ pub fn read_map(
     district = district_of[id] else fail invalid(:plan, none, "precinct {row.name} has no district")
     county = counties.number(row.county)
     precincts.push(Precinct { name: row.name, county, district, neighbors: neighbors[id] })
+  }
+
+  prove every id, precinct in precincts { ids.has(precinct.name) and ids.get(precinct.name) == id }
+  prove if format == :csv {
+    every precinct in precincts {
+      any title, at in districts.numbers {
+        at == precinct.district and is_placed(plan.lines(), precinct.name, title)
+      }
+    }
   }
 
   StateMap.new(precincts, counties.names(), districts.names())
@@ -352,14 +369,51 @@ fn unassigned_precinct(
   id
 }
 
+// The fields of a line, as RFC 4180 has them. A blank line has none.
+spec fn csv_fields(text: Str) -> List<List<u8>> {
+  if text.trim().is_empty() { return [] }
+  csv.table_of(csv.without_bom(text.bytes.replace("\r", " "), true), ',').first() else []
+}
+
+// Whether some row puts the precinct in this district, and no row puts it in another.
+spec fn is_placed(lines: [Str], precinct: [u8], district: [u8]) -> Bool {
+  (any text in lines { csv_fields(text) is [first, _] and first == precinct })
+    and every text in lines {
+      if csv_fields(text) is [first, second] and first == precinct { second == district }
+    }
+}
+
+spec fn are_placed(
+  lines: [Str],
+  ids: Map<Text, PrecinctId>,
+  district_of: [DistrictId?],
+  districts: Numbering,
+) -> Bool {
+  every name, id in ids {
+    if district_of.get(id) is some(some(number)) {
+      any title, at in districts.numbers { at == number and is_placed(lines, name, title) }
+    } else {
+      every text in lines { not (csv_fields(text) is [first, _] and first == name) }
+    }
+  }
+}
+
 // Like `read_plan`, for a plan in CSV.
 fn read_csv_plan(
   plan: Str,
   ids: Map<Text, PrecinctId>,
   edit districts: Numbering,
 ) -> List<DistrictId?> {
+  proved require every a, i in ids {
+    every b, j in ids { i != j or a == b }
+  }
+
+  claim if succeeds { are_placed(plan.lines(), ids, result, districts) }
+
   var district_of = List<DistrictId?>.filled(ids.size, none), is_first_row = true
   for index, text in plan.lines() {
+    invariant are_placed(plan.lines()[..index], ids, district_of, districts)
+
     line = index + 1
     if text.trim().is_empty() { continue }
     (name, district) = read_csv_row(text, line)
@@ -370,7 +424,7 @@ fn read_csv_plan(
 
     // White space is all that `refuse_invisible` lets by. It would pass "1" and "1 " off as two
     // districts, and a checker would take "District 1" for two words.
-    if district.chars.any(invisible.is_invisible) {
+    if invisible.has_invisible(district) {
       fail invalid(:plan, line, "district {district} has white space in its name")
     }
 
@@ -383,6 +437,11 @@ fn read_csv_plan(
 
 // Takes one line, since a field never runs on to the next.
 fn read_csv_row(text: Str, line: Int) -> (Text, Text) {
+  proved require not text.trim().is_empty()
+  claim if succeeds {
+    csv_fields(text) is [first, second] and first == result.0 and second == result.1
+  }
+
   // A lone CR is white space, as in the other files, but `csv` would refuse it even in a header.
   rows = csv.rows(text.replace("\r", " "), ',') catch e {
     fail invalid(:plan, line, "{e.kind.message()}")

@@ -19,6 +19,12 @@ pub spec fn is_visible(name: [u8]) -> Bool {
   every c: Char { not (is_invisible(c) and utf8_chars(name).has(Int(c))) }
 }
 
+pub fn has_invisible(name: Str) -> Bool {
+  claim result == not is_visible(name)
+
+  name.chars.first_where(is_invisible) is not none
+}
+
 pub spec fn is_allowed(line: [u8]) -> Bool {
   every c: Char { not (is_forbidden(c) and utf8_chars(line).has(Int(c))) }
 }
