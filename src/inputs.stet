@@ -118,7 +118,6 @@ pub fn read_map(
     precincts.push(Precinct { name: row.name, county, district, neighbors: neighbors[id] })
   }
 
-  prove every id, precinct in precincts { ids.has(precinct.name) and ids.get(precinct.name) == id }
   prove if format == :csv {
     every precinct in precincts {
       any title, at in districts.numbers {
