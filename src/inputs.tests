@@ -204,12 +204,15 @@ const odd_names = ["1", "a,\"b\"", "01"]
 // The last of those names isn't a precinct's.
 const odd_adjacency = "1 Ash a,\"b\"\na,\"b\" Ash\n"
 
-test "a plan has the same map or the same mistake in CSV as in words" (styles: [RowStyle; 4]) {
+test "a plan has the same map or the same mistake in CSV as in words" (
+  districts: [grids.Label; 3],
+  styles: [RowStyle; 4],
+) {
   // The header is level with a blank line, so that mistakes have the same line numbers.
   var in_words = "\n", in_csv = grids.csv_row("Id", "District", styles[3])
   for at in 0..each(0..=3) {
     precinct = odd_names[each(0..3)]
-    district = odd_names[each(0..3)]
+    district = odd_names[districts[at]]
     in_words.add("{precinct} {district}\n")
     in_csv.add(grids.csv_row(precinct, district, styles[at]))
   }
