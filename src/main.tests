@@ -452,6 +452,24 @@ test "a bad CSV row is refused before any check starts" with scenarios {
   })
 }
 
+test "a first row that shares its district isn't skipped as a header" with scenarios {
+  (adjacency, plan, report, line) = each(
+    ("a X b\nb X\n", "i,1\na,1\nb,1\n", "fragment 1 a b\n", 1),
+    (
+      "a X b\nb X c\nc X\n",
+      "\r\n\"i\",\"2\"\r\na,1\r\nb,1\r\nc,2\r\n",
+      "fragment 1 a b\nfragment 2 c\n",
+      2,
+    ),
+  )
+  with_state(adjacency, plan, () => {
+    Exec.register("check", script(:quick, report))
+    expect run_command("{files} --csv check")
+      == refusal("\"plan\", line {line}: precinct i isn't in the adjacency file")
+    expect Exec.calls.is_empty()
+  })
+}
+
 test "a CSV field can't send a control character to the terminal" with scenarios {
   control = each('\t', '\r', '\u{c}', '\u{1b}')
   with_state("a X\nb X\n", each("a,1\nb,1{control}2\n", "a,1\nb{control}c,2\n"), () => {
