@@ -89,6 +89,15 @@ pub fn read_map(
     }
   }
 
+  // A CSV row is never skipped if another row has its district.
+  claim if succeeds and format == :csv {
+    every at, text in plan.lines() {
+      if csv_fields(text) is [name, district] and has_other_row(plan.lines(), at, district) {
+        any precinct in result.precincts { precinct.name == name }
+      }
+    }
+  }
+
   claim if succeeds { has_visible_names(result) and has_visible_words(allowances) }
 
   // These come first, since an invisible character is often the cause of another mistake.
@@ -372,6 +381,13 @@ fn unassigned_precinct(
 spec fn csv_fields(text: Str) -> List<List<u8>> {
   if text.trim().is_empty() { return [] }
   csv.table_of(csv.without_bom(text.bytes.replace("\r", " "), true), ',').first() else []
+}
+
+// Whether a row other than the one at `at` has this district.
+spec fn has_other_row(lines: [Str], at: Int, district: [u8]) -> Bool {
+  any other, text in lines {
+    other != at and csv_fields(text) is [_, second] and second == district
+  }
 }
 
 // Whether some row puts the precinct in this district, and no row puts it in another.

@@ -258,3 +258,34 @@ test "a short line is a row exactly when it's a way to write two fields" {
     }
   }
 }
+
+// A line of a plan. A broken one isn't a row, and so has no district.
+data DrawnRow { precinct: grids.Label, district: grids.Label, style: RowStyle, is_broken: Bool }
+
+test "a CSV plan is read like one in words, but for a first row that can only be a header" (
+  drawn: [DrawnRow; 4],
+) {
+  rows = drawn[..each(1..=4)]
+  first = rows[0]
+  is_header = not first.is_broken
+    and odd_names[first.precinct] == "01"
+    and not rows[1..].any(row => not row.is_broken and row.district == first.district)
+  var in_words = "", in_csv = ""
+  for at, row in rows {
+    precinct = odd_names[row.precinct]
+    district = odd_names[row.district]
+    if row.is_broken {
+      in_words.add("x y {district}\n")
+      in_csv.add("x,{grids.csv_row("y", district, row.style)}")
+    } else {
+      in_words.add(if at == 0 and is_header { "\n" } else { "{precinct} {district}\n" })
+      in_csv.add(grids.csv_row(precinct, district, row.style))
+    }
+  }
+
+  expected = mistake(odd_adjacency, in_words)
+  expect mistake(odd_adjacency, in_csv, format: :csv).replace("two fields, ", "") == expected
+  if expected == "none" {
+    expect read_map(odd_adjacency, in_csv, format: :csv) == read_map(odd_adjacency, in_words)
+  }
+}
