@@ -20,6 +20,7 @@
 12. Water joins nothing, and never causes exit code 1 or 3.
 13. A plan in CSV gets the same results and exit code as the same plan in words.
 14. Only `--csv` makes a file be read as CSV, whatever it's called, and then only the plan.
+15. A CSV row is never skipped if another row has its district.
 
 ## Other rules
 
@@ -30,6 +31,7 @@
 - The inputs are refused, before any check starts, if there are no precincts, if a precinct is listed twice in a file, if a neighbor has no line of its own, or if the two files don't have the same precincts.
 - Only the first mistake is reported, in this order: an adjacency file or a plan that can't be read as text; an invisible character in the adjacency file, the plan or the allowances; any other mistake in the first two; a file of allowances that can't be read as text, or has a bad line; a plan that's all water.
 - A CSV plan's mistakes are found a line at a time, so a bad row doesn't come ahead of an earlier line's unknown or repeated precinct. Within a line, the order is its quotes, its number of fields, its district, and then its precinct.
+- In deciding on a header, a later row's district counts even if it's empty, or that row or one before it has a mistake. A line that isn't a row of two fields has no district.
 - The message about an invisible character never shows the character itself.
 - A line of allowances is checked even if this plan would ignore it.
 - A report is judged on its water as on its land. So a checker that gets the water wrong makes its county unreadable, and that county's other districts unknown.

@@ -14,6 +14,9 @@ pub data InvalidInput { source: Source, line: Int?, message: LogLine }
 // A line of the adjacency file.
 data Row { line: Int, name: Str, county: Str, neighbors: List<Str> }
 
+// The first row of a CSV plan.
+data Header { line: Size, first: Text, second: Text }
+
 // Numbers names in the order that they first appear.
 type Numbering { numbers: Map<Text, Size> = Map() }
   claim every at, entry in @numbers.entry_list() { entry.value == at }
@@ -413,28 +416,108 @@ spec fn are_placed(
   }
 }
 
+spec fn has_distinct_ids(ids: Map<Text, PrecinctId>) -> Bool {
+  every a, i in ids {
+    every b, j in ids { i != j or a == b }
+  }
+}
+
+spec fn is_known(ids: Map<Text, PrecinctId>, precinct: [u8]) -> Bool {
+  any name, _ in ids { name == precinct }
+}
+
+// Whether each row names a known precinct, and its district has been numbered.
+spec fn are_read(lines: [Str], ids: Map<Text, PrecinctId>, districts: Numbering) -> Bool {
+  every text in lines {
+    if csv_fields(text) is [first, second] {
+      is_known(ids, first) and any title, _ in districts.numbers { title == second }
+    }
+  }
+}
+
 // Like `read_plan`, for a plan in CSV.
 fn read_csv_plan(
   plan: Str,
   ids: Map<Text, PrecinctId>,
   edit districts: Numbering,
 ) -> List<DistrictId?> {
-  proved require every a, i in ids {
-    every b, j in ids { i != j or a == b }
+  proved require has_distinct_ids(ids)
+  claim if succeeds { are_placed(plan.lines(), ids, result, districts) }
+  claim if succeeds {
+    every at, text in plan.lines() {
+      if csv_fields(text) is [first, second] and has_other_row(plan.lines(), at, second) {
+        is_known(ids, first)
+      }
+    }
   }
 
-  claim if succeeds { are_placed(plan.lines(), ids, result, districts) }
+  lines = plan.lines()
+  if possible_header(lines, ids) is some(header) {
+    // Reading the later rows finds their districts, so they're only searched if that stops early.
+    later = read_csv_rows(lines, header.line, ids, edit districts) catch e {
+      if not has_district(lines[header.line..], header.second) { fail e }
+      none
+    }
 
-  var district_of = List<DistrictId?>.filled(ids.size, none), is_first_row = true
-  for index, text in plan.lines() {
-    invariant are_placed(plan.lines()[..index], ids, district_of, districts)
+    if later is some(district_of) and not districts.numbers.has(header.second) {
+      return district_of
+    }
+  }
+
+  read_csv_rows(lines, 0, ids, edit districts)
+}
+
+// Returns the first row, unless it names a precinct. It's a header if no later row has its
+// district.
+fn possible_header(lines: [Str], ids: Map<Text, PrecinctId>) -> Header? {
+  claim if succeeds and result is some(header) {
+    1 <= header.line <= lines.size
+      and (every text in lines[..header.line - 1] { csv_fields(text).is_empty() })
+      and csv_fields(lines[header.line - 1]) is [first, second]
+      and not is_known(ids, first)
+      and second == header.second
+  }
+
+  index = try lines.find_where(text => not text.trim().is_empty())
+  line = index + 1
+  (first, second) = read_csv_row(lines[index], line)
+  if ids.has(first) { none } else { Header { line, first, second } }
+}
+
+// A line that isn't a row of two fields has no district.
+fn has_district(lines: [Str], district: Str) -> Bool {
+  for index, text in lines {
+    if text.trim().is_empty() { continue }
+    (_, second) = read_csv_row(text, index + 1) catch _ { continue }
+    if second == district { return true }
+  }
+
+  false
+}
+
+// Reads all but the first `skipped` lines.
+fn read_csv_rows(
+  lines: [Str],
+  skipped: Size,
+  ids: Map<Text, PrecinctId>,
+  edit districts: Numbering,
+) -> List<DistrictId?> {
+  proved require has_distinct_ids(ids) and skipped <= lines.size
+  proved require every text in lines[..skipped] {
+    if csv_fields(text) is [first, _] { not is_known(ids, first) }
+  }
+
+  claim if succeeds { are_placed(lines, ids, result, districts) }
+  claim if succeeds { are_read(lines[skipped..], ids, districts) }
+
+  var district_of = List<DistrictId?>.filled(ids.size, none)
+  for index, text in lines {
+    invariant are_placed(lines[..index], ids, district_of, districts)
+    invariant index <= skipped or are_read(lines[skipped..index], ids, districts)
 
     line = index + 1
-    if text.trim().is_empty() { continue }
+    if line <= skipped or text.trim().is_empty() { continue }
     (name, district) = read_csv_row(text, line)
-    is_header = is_first_row and not ids.has(name)
-    is_first_row = false
-    if is_header { continue }
     if district.is_empty() { fail invalid(:plan, line, "precinct {name} has no district") }
 
     // White space is all that `refuse_invisible` lets by. It would pass "1" and "1 " off as two

@@ -118,7 +118,7 @@ const pair = "a Ash b\nb Ash\n"
 test "a CSV plan gives the same map, whatever its header, quotes and line ends" {
   start = each("", "\u{feff}", "\u{feff}\r\n \t\n")
   header =
-    each("", "Id,District\n", "\"Id, 2020\", New\tdistrict\r\r\n", ",\n", "z,1\n\n", "Id,a\n")
+    each("", "Id,District\n", "\"Id, 2020\", New\tdistrict\r\r\n", ",\n", "z,01\n\n", "Id,a\n")
   rows = each("b,2\na,1\n", "\"b\",2\r\n \r\na,\"1\"", "\"b\",\"2\"\n\u{c}\na,1\r\n\r\n")
   expect read_map(pair, start + header + rows, format: :csv) == read_map(pair, "b 2\na 1\n")
 }
@@ -171,12 +171,25 @@ test "a district in CSV can't be empty or have white space" {
 }
 
 test "only the first row can be a header" {
-  expect csv_mistake("Id,District\nId,District\na,1\nb,1")
+  expect csv_mistake("Id,District\nId,Name\na,1\nb,1")
     == "plan 2: precinct Id isn't in the adjacency file"
   expect csv_mistake("a,1\nz,1\nb,1") == "plan 2: precinct z isn't in the adjacency file"
   expect csv_mistake("a,District\na,1\nb,1") == "plan 2: precinct a is listed twice"
-  expect csv_mistake(each("", "Id,District", "A,1\nb,1", "a ,1\nb,1"))
+  expect csv_mistake(each("", "Id,District", "A,2\nb,1", "a ,2\nb,1"))
     == "plan 0: precinct a has no district"
+}
+
+test "a first row whose district comes again is an ordinary row, with its mistakes in order" {
+  (plan, message) = each(
+    ("z,1\n\nb,2\na,\"1\"", "precinct z isn't in the adjacency file"),
+    ("A,1\nb,1", "precinct A isn't in the adjacency file"),
+    ("a ,1\nb,1", `precinct "a " isn't in the adjacency file`),
+    ("Id,District\nId,District\na,1\nb,1", "precinct Id isn't in the adjacency file"),
+    ("z,1\n\"\n\ny,2\na,1", "precinct z isn't in the adjacency file"),
+    ("z,Ward 1\na,Ward 1", `district "Ward 1" has white space in its name`),
+    ("z,\na,1\nb,", "precinct z has no district"),
+  )
+  expect csv_mistake(plan) == "plan 1: {message}"
 }
 
 test "a CSV plan's mistakes are reported in the same order as any other's" {
