@@ -32,6 +32,7 @@
 - Only the first mistake is reported, in this order: an adjacency file or a plan that can't be read as text; an invisible character in the adjacency file, the plan or the allowances; any other mistake in the first two; a file of allowances that can't be read as text, or has a bad line; a plan that's all water.
 - A CSV plan's mistakes are found a line at a time, so a bad row doesn't come ahead of an earlier line's unknown or repeated precinct. Within a line, the order is its quotes, its number of fields, its district, and then its precinct.
 - In deciding on a header, a later row's district counts even if it's empty, or that row or one before it has a mistake. A line that isn't a row of two fields has no district.
+- A skipped header is logged only if the inputs are accepted. The log cuts each field at about 1,000 bytes.
 - The message about an invisible character never shows the character itself.
 - A line of allowances is checked even if this plan would ignore it.
 - A report is judged on its water as on its land. So a checker that gets the water wrong makes its county unreadable, and that county's other districts unknown.

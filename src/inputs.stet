@@ -15,7 +15,7 @@ pub data InvalidInput { source: Source, line: Int?, message: LogLine }
 data Row { line: Int, name: Str, county: Str, neighbors: List<Str> }
 
 // The first row of a CSV plan.
-data Header { line: Size, first: Text, second: Text }
+pub data Header { line: Size, first: Text, second: Text }
 
 // Numbers names in the order that they first appear.
 type Numbering { numbers: Map<Text, Size> = Map() }
@@ -139,6 +139,14 @@ pub fn read_map(
   }
 
   StateMap.new(precincts, counties.names(), districts.names())
+}
+
+// Returns the row that was skipped, if any, when this map was read from this plan.
+pub fn skipped_header(map: StateMap, plan: Str, format: PlanFormat) -> Header? {
+  match format {
+    :words => none
+    :csv => possible_header(plan.lines(), map.ids)
+  }
 }
 
 spec fn is_valid_allowance(map: StateMap, text: Str) -> Bool {

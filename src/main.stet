@@ -3,6 +3,7 @@ import cli
 import cores
 import exec
 import io
+import logging
 import system
 import tasks
 import ./backlog { Backlog }
@@ -40,7 +41,7 @@ Options is cli.Cli {
 type Jobs = Int where it >= 1, "has to be at least 1"
 type Timeout = Duration where it > 0s, "has to be more than 0s"
 
-fn read_inputs(options: Options) -> (StateMap, Exceptions) {
+fn read_inputs(options: Options) -> (StateMap, Exceptions, inputs.Header?) {
   adjacency = io.read_text(options.adjacency.path())
   plan = io.read_text(options.plan.path())
   format: inputs.PlanFormat = if options.csv { :csv } else { :words }
@@ -62,7 +63,7 @@ fn read_inputs(options: Options) -> (StateMap, Exceptions) {
     none
   }
 
-  (map, Exceptions { allowances, water })
+  (map, Exceptions { allowances, water }, inputs.skipped_header(map, plan, format))
 }
 
 fn report_invalid(options: Options, mistake: inputs.InvalidInput) -> u8 {
@@ -76,14 +77,28 @@ fn report_invalid(options: Options, mistake: inputs.InvalidInput) -> u8 {
   io.report(2, "county-stitch: {place}: {mistake.message}")
 }
 
+fn log_header(header: inputs.Header) {
+  logging.info("header skipped", [("first", "{header.first}"), ("second", "{header.second}")])
+
+  // This lets the backlog write it before the first check starts, without waiting for a reader.
+  _ = tasks.sleep(0s)
+}
+
 // Also returns any lines that are left to log. The real Log and Stdout have to stay off this list,
 // since they block until their reader is ready, and meanwhile no check would be read or stopped.
-fn run_checks(map: StateMap, options: checks.Options) -> (Findings, List<LogLine>)
-    uses programs, tasks, Clock, Exec.standard_stream, Log.implement {
+fn run_checks(
+  map: StateMap,
+  header: inputs.Header?,
+  options: checks.Options,
+) -> (Findings, List<LogLine>) uses programs, tasks, Clock, Exec.standard_stream, Log.implement {
   with Backlog = backlog.new() {
     tasks.all(
       () => {
-        found = with Log = backlog.Logger {} { checks.check_counties(map, options) }
+        found = with Log = backlog.Logger {} {
+          if header is some(skipped) { log_header(skipped) }
+          checks.check_counties(map, options)
+        }
+
         backlog.close()
         found
       },
@@ -96,27 +111,27 @@ fn main() -> u8 {
   // What's printed, and the exit code, come from the verdicts on what the checks reported.
   claim before io.write_stdout(output) {
     last checks.check_counties returned found
-      and last read_inputs returned (_, excused)
+      and last read_inputs returned (_, excused, _)
       and output == summary.text(found, stitch.verdicts(found, excused))
   }
 
   claim not (checks.check_counties called and io.write_stdout never failed)
     or (last checks.check_counties returned found
-      and last read_inputs returned (_, excused)
+      and last read_inputs returned (_, excused, _)
       and result == summary.exit_code(stitch.verdicts(found, excused)))
 
   // No check starts, and so no verdict is given, on a map with an invisible character in a name.
   claim before checks.check_counties(checked, _) { inputs.has_visible_names(checked) }
 
   options = cli.read<Options>("county-stitch") catch e { return cli.report(e) }
-  (map, excused) = read_inputs(options) catch e {
+  (map, excused, header) = read_inputs(options) catch e {
     return match e {
       io.Error(reason) => io.report(2, "county-stitch: {reason}")
       inputs.InvalidInput(mistake) => report_invalid(options, mistake)
     }
   }
 
-  (found, unlogged) = run_checks(map, checks.Options {
+  (found, unlogged) = run_checks(map, header, checks.Options {
     checker: exec.any_program(options.checker.setting(), options.arguments.texts()),
     jobs: options.jobs else cores.count(),
     timeout: options.timeout,

@@ -470,6 +470,21 @@ test "a first row that shares its district isn't skipped as a header" with scena
   })
 }
 
+test "both fields of a skipped header are logged, before any check starts" with scenarios {
+  (header, logged) = each(
+    ("", ""),
+    ("GEOID20,01\n", "info: header skipped first=\"GEOID20\" second=\"01\"\n"),
+    ("\n,\"Plan 2, final\"\n", "info: header skipped first=\"\" second=\"Plan 2, final\"\n"),
+    ("I\td,\u{c}\r\r\n", "info: header skipped first=\"I\\x09d\" second=\"\\x0c \"\n"),
+  )
+  with_state("a X b\nb X\n", "{header}a,1\nb,\"1\"\n", () => {
+    Exec.register("check", script(:quick, "fragment 1 a b\n"))
+    ran = run_command("{files} --csv check")
+    expect ran.exit_code == 0 and ran.stdout == "district 1: contiguous\n"
+    expect ran.stderr.starts_with("{logged}info: check started")
+  })
+}
+
 test "a CSV field can't send a control character to the terminal" with scenarios {
   control = each('\t', '\r', '\u{c}', '\u{1b}')
   with_state("a X\nb X\n", each("a,1\nb,1{control}2\n", "a,1\nb{control}c,2\n"), () => {

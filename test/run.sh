@@ -48,6 +48,10 @@ mv out in_words
 expect_exit 1 "$PROGRAM" --adjacency adjacency.txt --plan plan.csv --csv awk -f check.awk
 diff in_words out
 
+# Its header is in the log by the time that a check starts.
+expect_exit 1 "$PROGRAM" --adjacency adjacency.txt --plan plan.csv --csv \
+  sh -c 'grep -q "header skipped.*GEOID20.*District" err && awk -f check.awk'
+
 # Only the last file of allowances is opened.
 echo 'a2 c3 ferry' > ferries
 expect_exit 0 stitch --allow missing --allow ferries awk -f check.awk
