@@ -100,6 +100,30 @@ test "a bad file or option is refused before any check starts" with scenarios {
   })
 }
 
+test "a county with a space in its name can't invent a border" with scenarios {
+  with_state("1\tWard 3\t2\n2\tWard 3\t1\t3\n3\tWard 3\t2\n", "1 A\n2 B\n3 A\n", () => {
+    Exec.register("check", script(:quick, "fragment A 1 3\nfragment B 2\n"))
+    expect run_command("{files} check")
+      == refusal(`"map", line 1: a county's name can't have a space`)
+    expect Exec.calls.is_empty()
+  })
+}
+
+test "spaces are fine around a county's cell, and between neighbors" with scenarios {
+  adjacency = "a\t X \tb c\r\nb\t\tX\ta\r\nc X d\te\r\nd\tX \r\ne\tX\t\r\n"
+  with_state(adjacency, "a 1\nb 2\nc 1\nd 1\ne 2\n", () => {
+    Exec.register("check", script(:quick, "fragment 1 a c d\nfragment 2 b\nfragment 2 e\n"))
+    expected = """
+      district 1: contiguous
+      district 2: split into 2 pieces
+        piece 1: b
+        piece 2: e
+
+      """
+    expect output_and_code("") == (expected, 1)
+  })
+}
+
 // Precinct b lies between a and c.
 const row = "a X b\nb X c\nc X\n"
 
