@@ -237,11 +237,11 @@ test "a plan has the same map or the same mistake in CSV as in words" (
   }
 }
 
-fn short_texts(max_size: Int) -> List<Text> {
+fn short_texts(max_size: Int, letters: [Str] = ["a", " ", ",", "\""]) -> List<Text> {
   if max_size == 0 { return [""] }
   var texts: List<Text> = [""]
-  for rest in short_texts(max_size - 1) {
-    for first in ["a", " ", ",", "\""] { texts.push(first + rest) }
+  for rest in short_texts(max_size - 1, letters) {
+    for first in letters { texts.push(first + rest) }
   }
 
   texts
@@ -300,5 +300,23 @@ test "a CSV plan is read like one in words, but for a first row that can only be
   expect mistake(odd_adjacency, in_csv, format: :csv).replace("two fields, ", "") == expected
   if expected == "none" {
     expect read_map(odd_adjacency, in_csv, format: :csv) == read_map(odd_adjacency, in_words)
+  }
+}
+
+test "a county that has a cell of its own is read whole, or its line is refused" {
+  for line in short_texts(7, ["é", " ", "\t", each("\r", "\u{c}")]) {
+    words = line.words().list()
+    if words.size < 2 { continue }
+
+    // These are the cells that a spreadsheet would show, without the blank ones.
+    cells = line.split('\t').map(cell => cell.trim()).filter(cell => not cell.is_empty())
+    county = if cells[0] == words[0] { cells[1] } else { words[1] }
+    adjacency = "\n{line}\n"
+    if county.words().count() == 1 {
+      expect read_rows(adjacency)
+        == [Row { line: 2, name: words[0], county, neighbors: copy words[2..] }]
+    } else {
+      expect mistake(adjacency, "") == "adjacency 2: a county's name can't have a space"
+    }
   }
 }
