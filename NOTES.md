@@ -30,6 +30,7 @@
 - A border counts for both of its precincts, even if only one of them lists it. A precinct is never its own neighbor, even if it lists itself.
 - The inputs are refused, before any check starts, if there are no precincts, if a precinct is listed twice in a file, if a neighbor has no line of its own, or if the two files don't have the same precincts.
 - Only the first mistake is reported, in this order: an adjacency file or a plan that can't be read as text; an invisible character in the adjacency file, the plan or the allowances; any other mistake in the first two; a file of allowances that can't be read as text, or has a bad line; a plan that's all water.
+- In the adjacency file, the first line that has just one word or a county with a space is reported ahead of any repeated precinct or unknown neighbor. A form feed or a lone carriage return between two words of a county's cell counts as a space.
 - A CSV plan's mistakes are found a line at a time, so a bad row doesn't come ahead of an earlier line's unknown or repeated precinct. Within a line, the order is its quotes, its number of fields, its district, and then its precinct.
 - In deciding on a header, a later row's district counts even if it's empty, or that row or one before it has a mistake. A line that isn't a row of two fields has no district.
 - A skipped header is logged only if the inputs are accepted. The log cuts each field at about 1,000 bytes.

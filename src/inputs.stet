@@ -259,13 +259,28 @@ fn read_rows(adjacency: Str) -> List<Row> {
     match words {
       [] => {}
       [_] => fail invalid(:adjacency, line, "expected a precinct, its county and its neighbors")
-      [name, county, ..] => rows.push(Row { line, name, county, neighbors: copy words[2..] })
+      [name, county, ..] => {
+        if county_cell(text, name) is some(cell) and cell != county {
+          fail invalid(:adjacency, line, "a county's name can't have a space")
+        }
+
+        rows.push(Row { line, name, county, neighbors: copy words[2..] })
+      }
     }
   }
 
   // An empty file would otherwise pass, since none of its districts is split.
   if rows.is_empty() { fail invalid(:adjacency, none, "it has no precincts") }
   rows
+}
+
+// Returns the text from the line's second word to the next tab, if there's a tab between that word
+// and the first, which is `name`.
+fn county_cell(text: Str, name: Str) -> Str? {
+  after_name = text.trim_start()[name.size..]
+  from_county = after_name.trim_start()
+  gap = after_name[..after_name.size - from_county.size]
+  if gap.has('\t') { from_county.cut('\t').0.trim_end() } else { none }
 }
 
 spec fn is_index(ids: Map<Text, PrecinctId>, rows: [Row]) -> Bool {

@@ -21,7 +21,7 @@ test "a border counts once and both ways, and no precinct borders itself" {
 
 test "blank lines, tabs, CR LF and a byte-order mark make no difference" {
   plain = read_map("a Ash b\nb Birch\n", "a 1\nb 2\n")
-  expect read_map("\u{feff}a\tAsh  b\r\n\r\n b Birch", "\u{feff}a 1\r\n \r\nb\t2") == plain
+  expect read_map("\u{feff}a\tAsh \t b\r\n\r\n b  Birch", "\u{feff}a 1\r\n \r\nb\t2") == plain
 }
 
 test "allowances keep their order and their words, even if they repeat or already touch" {
@@ -52,6 +52,13 @@ test "each mistake is reported with its file and line" {
   expect mistake("a Ash\n", "a 1\nz 1") == "plan 2: precinct z isn't in the adjacency file"
   expect mistake("a Ash\n", "a 1\na 1") == "plan 2: precinct a is listed twice"
   expect mistake("a Ash\nb Ash\n", "a 1") == "plan 0: precinct b has no district"
+}
+
+test "a county with a space is reported with the lines that are too short, ahead of the rest" {
+  spaced = "a county's name can't have a space"
+  expect mistake("a Ash z\na Ash\nb\tWard 3\nc\n", "oops") == "adjacency 3: {spaced}"
+  expect mistake("c\nb\tWard 3\n", "").starts_with("adjacency 1: expected")
+  expect mistake("b\tWard 3\n", "\u{ad}") == "plan 1: it has the invisible character U+00AD"
 }
 
 test "a bad allowance is reported with its line, even if it would be ignored" {
