@@ -249,6 +249,28 @@ test "a bad allowance is refused before any check starts" with scenarios {
   })
 }
 
+test "allowances whose lines end in a lone carriage return don't go missing" with scenarios {
+  with_state("a X\nb X\ni Y\nj Y\n", "a 1\nb 2\ni 1\nj 2\n", () => {
+    Exec.register_once("check", script(:quick, "fragment 1 a\nfragment 2 b\n"))
+    Exec.register_once("check", script(:quick, "fragment 1 i\nfragment 2 j\n"))
+    write_file("allow", "a i ferry\rb j bridge\r")
+    expect run_command("{files} --allow allow check")
+      == refusal(`"allow", line 1: lines must end in LF or CRLF`)
+    expect Exec.calls.is_empty()
+
+    // One that's before a line's first word or after its last is harmless.
+    write_file("allow", "a i ferry\r\r\n\rb j bridge\r")
+    expected = """
+      district 1: joined by 1 allowance
+        allowance a i: ferry
+      district 2: joined by 1 allowance
+        allowance b j: bridge
+
+      """
+    expect output_and_code("--allow allow") == (expected, 0)
+  })
+}
+
 test "mistakes in the three files are reported in order, and a plan of water last" with scenarios {
   pasted = "a i night\u{a0}ferry\n"
   (adjacency, plan, allow, expected) = each(
