@@ -149,8 +149,18 @@ pub fn skipped_header(map: StateMap, plan: Str, format: PlanFormat) -> Header? {
   }
 }
 
+// Whether a carriage return comes between two words, so that this may really be several lines.
+spec fn has_inner_return(text: [u8]) -> Bool {
+  any at, byte in text {
+    byte == '\r'
+      and (any i in 0..at { not text[i].is_space() })
+      and any i in at..text.size { not text[i].is_space() }
+  }
+}
+
 spec fn is_valid_allowance(map: StateMap, text: Str) -> Bool {
   text.word_list() is [first, second, _, ..]
+    and not has_inner_return(text.bytes)
     and first != second
     and (any name, _ in map.ids { name == first })
     and any name, _ in map.ids { name == second }

@@ -73,6 +73,18 @@ test "a bad allowance is reported with its line, even if it would be ignored" {
     == "allowances 3: {message}"
 }
 
+test "however a line of allowances ends, the next one is read or the file is refused" {
+  map = read_map("a Ash\nb Ash\n", "a 1\nb 1\n")
+  for end in short_texts(4, ["\r", "\n", " ", "\u{c}"]) {
+    file = "{end}a b ferry{end}b a bridge{end}"
+    if end.has('\n') {
+      expect read_allowances(map, file).map(allowance => allowance.reason) == ["ferry", "bridge"]
+    } else if end.has('\r') {
+      expect read_allowances(map, file) fails InvalidInput { line: some(1), .. }
+    }
+  }
+}
+
 test "damaged files are read or refused, and never crash" (position: u8, new_byte: u8?) {
   var bytes = copy "a Ash b c\nb Ash a\nc Birch\n|a 1\nb 2\nc 1\n|a c old bridge\n".bytes
   at = Int(position) % bytes.size
