@@ -35,7 +35,7 @@
 - In deciding on a header, a later row's district counts even if it's empty, or that row or one before it has a mistake. A line that isn't a row of two fields has no district.
 - A skipped header is logged only if the inputs are accepted. The log cuts each field at about 1,000 bytes.
 - The message about an invisible character never shows the character itself.
-- A line of allowances is checked even if this plan would ignore it.
+- A line of allowances is checked even if this plan would ignore it. A carriage return between its words is reported ahead of its other mistakes.
 - A report is judged on its water as on its land. So a checker that gets the water wrong makes its county unreadable, and that county's other districts unknown.
 - Blank lines, which have only white space, are skipped everywhere. There are no comments, and only a CSV plan can have a header.
 - A CSV header's fields may be empty or have white space, but no other invisible character. A row of empty fields, such as `,`, isn't a blank line.

@@ -198,6 +198,12 @@ pub fn read_allowances(map: StateMap, file: Str) -> List<Allowance> {
     line = index + 1
     words = text.words().list()
     if words.is_empty() { continue }
+
+    // The lines after a lone CR would otherwise pass for part of this one's reason.
+    if text.trim().has('\r') {
+      fail invalid(:allowances, line, "lines must end in LF or CRLF")
+    }
+
     [first, second, _, ..] =
       words else fail invalid(:allowances, line, "expected two precincts and a reason")
     if first == second {

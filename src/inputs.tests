@@ -65,6 +65,8 @@ test "a bad allowance is reported with its line, even if it would be ignored" {
   (line, message) = each(
     ("a", "expected two precincts and a reason"),
     ("a b ", "expected two precincts and a reason"),
+    ("a\rb ferry", "lines must end in LF or CRLF"),
+    ("a \r a", "lines must end in LF or CRLF"),
     ("a a loop", "precinct a is named twice"),
     ("z a ferry", "precinct z isn't in the adjacency file"),
     ("a Ash ferry", "precinct Ash isn't in the adjacency file"),
