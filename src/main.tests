@@ -140,6 +140,18 @@ test "an invisible character can't pass one district off as two" with scenarios 
   })
 }
 
+fn reserved_refusal(file: Str, line: Int, code: Str) -> CommandResult {
+  refusal("\"{file}\", line {line}: it has the reserved character U+{code}")
+}
+
+test "a county whose name can't be passed to a checker is refused" with scenarios {
+  with_state("a X\u{10fe7f} b\nb X\u{10ff00} c\nc X\u{10fe9b}\n", "a 1\nb 1\nc 1\n", () => {
+    Exec.register("check", script(:quick, ""))
+    expect run_command("{files} check") == reserved_refusal("map", 3, "10FE9B")
+    expect Exec.calls.is_empty()
+  })
+}
+
 test "the first invisible character is reported, ahead of any other mistake" with scenarios {
   (adjacency, plan, expected) = each(
     ("a X b\nb X c\nc X\u{0}\n", "a 1\u{a0}\nb 2\nc 1\n", invisible_refusal("map", 3, "0000")),
