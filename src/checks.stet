@@ -125,6 +125,11 @@ pub fn check_counties(map: StateMap, options: Options) -> Findings {
 fn Run.start(edit self, county: CountyId, options: Options) -> Bool {
   claim identical(@found, old @found) and follows(old self, self)
   claim if result { @checks.has(county) } else { 0 < @checks.size == (old @checks).size }
+  claim before exec.start(_, given) {
+    given.env is [variable]
+      and variable.name == "COUNTY"
+      and variable.value == (old @found).map.counties[county].name
+  }
 
   name = @found.map.counties[county].name
   start = exec.Start {
