@@ -256,7 +256,8 @@ fn refuse_invisible(source: Source, file: Str) {
   for index, text in file.lines() {
     if text.chars.first_where(invisible.is_forbidden) is some(c) {
       code = Int(c).hex(4).upper_ascii()
-      fail invalid(source, index + 1, "it has the invisible character U+{code}")
+      kind: LogLine = if invisible.is_reserved(c) { "reserved" } else { "invisible" }
+      fail invalid(source, index + 1, "it has the {kind} character U+{code}")
     }
 
     proof invisible.words_are_visible(text)

@@ -102,22 +102,25 @@ const sample_files = [
   "a b\tferry\r\n\nb a old bridge",
 ]
 
-// There's one of each class, and a byte-order mark.
-table Mark       | text: Str   | code: Str {
-  vertical_tab   | "\u{b}"     | "000B"
-  next_line      | "\u{85}"    | "0085"
-  number_sign    | "\u{600}"   | "0600"
-  no_break_space | "\u{a0}"    | "00A0"
-  line_end       | "\u{2028}"  | "2028"
-  paragraph_end  | "\u{2029}"  | "2029"
-  hangul_filler  | "\u{3164}"  | "3164"
-  variation      | "\u{e01ef}" | "E01EF"
-  byte_order     | "\u{feff}"  | "FEFF"
+// There's one of each class, a byte-order mark, and the first and last reserved characters.
+table Mark       | text: Str    | code: Str {
+  vertical_tab   | "\u{b}"      | "000B"
+  next_line      | "\u{85}"     | "0085"
+  number_sign    | "\u{600}"    | "0600"
+  no_break_space | "\u{a0}"     | "00A0"
+  line_end       | "\u{2028}"   | "2028"
+  paragraph_end  | "\u{2029}"   | "2029"
+  hangul_filler  | "\u{3164}"   | "3164"
+  variation      | "\u{e01ef}"  | "E01EF"
+  byte_order     | "\u{feff}"   | "FEFF"
+  first_reserved | "\u{10fe80}" | "10FE80"
+  last_reserved  | "\u{10feff}" | "10FEFF"
 }
 
 test "an invisible character is refused wherever it is, but for one byte-order mark at the start" {
   source = each(Source.all)
   mark = each(Mark.all)
+  kind = if mark is :first_reserved | :last_reserved { "reserved" } else { "invisible" }
   start = each("", "\u{feff}")
   sample = sample_files[Int(source)]
   for at in 0..=sample.size {
@@ -129,7 +132,7 @@ test "an invisible character is refused wherever it is, but for one byte-order m
       == if mark == :byte_order and start == "" and at == 0 {
         "none"
       } else {
-        "{source.name} {line}: it has the invisible character U+{mark.code}"
+        "{source.name} {line}: it has the {kind} character U+{mark.code}"
       }
   }
 }
@@ -217,6 +220,7 @@ test "a CSV plan's mistakes are reported in the same order as any other's" {
   expect csv_mistake("\"\n\"a\u{a0}\",1") == "plan 2: it has the invisible character U+00A0"
   expect csv_mistake("Id\u{ad},District\na,1\nb,1")
     == "plan 1: it has the invisible character U+00AD"
+  expect csv_mistake("Id,\u{10fe9b}\n\"") == "plan 1: it has the reserved character U+10FE9B"
   expect csv_mistake("a,1\n\u{feff}b,1") == "plan 2: it has the invisible character U+FEFF"
   expect mistake("a Ash z\n", "\"", format: :csv)
     == "adjacency 1: neighbor z has no line of its own"

@@ -1,12 +1,17 @@
 // Characters that a reviewer can't see, and that could make two different names look like one.
 import unicode
 
+// Stet uses these private-use characters to stand for bytes that aren't UTF-8. So a name with one
+// would be changed on its way to a checker's COUNTY, or to the log.
+pub fn is_reserved(c: Char) -> Bool { c is '\u{10fe80}'..='\u{10feff}' }
+
+// The reserved characters count too, since they can't be shown as they are.
 pub fn is_invisible(c: Char) -> Bool {
   // Nearly all of a file is printable ASCII, which needs no lookup.
   if c is '!'..='~' { return false }
   match unicode.category(c) {
     :control | :format | :space_separator | :line_separator | :paragraph_separator => true
-    else => unicode.is_default_ignorable(c)
+    else => unicode.is_default_ignorable(c) or is_reserved(c)
   }
 }
 

@@ -10,8 +10,11 @@ fn is_listed(code: Int) -> Bool {
   }
 }
 
-test "of all characters, just those that Unicode lists are invisible" {
+test "of all characters, just those that Unicode lists and the reserved ones are invisible" {
   for code in 0..=0x10ffff {
-    if Char.of(u32(code)) is some(c) { expect (code, is_invisible(c)) == (code, is_listed(code)) }
+    c = Char.of(u32(code)) else continue
+    reserved = 0x10fe80 <= code <= 0x10feff
+    expect (code, is_invisible(c), is_reserved(c)) == (code, is_listed(code) or reserved, reserved)
+    expect is_invisible(c) or not c.is_unsafe_to_print()
   }
 }

@@ -66,10 +66,10 @@ test "a name that a checker makes up is escaped in the log" with scenarios {
   })
 }
 
-test "a private-use character that stands for an invalid byte is replaced" with scenarios {
+test "a private-use character that stands for an invalid byte is refused" with scenarios {
   with_state("a Ash\n", "a 1\u{10fe9b}\n", () => {
     Exec.register("check", script(:quick, "fragment 1\u{10fe9b} a\n"))
-    expect run_command("{files} check").stdout == "district 1\u{fffd}: contiguous\n"
+    expect run_command("{files} check") == reserved_refusal("plan", 1, "10FE9B")
   })
 }
 
@@ -161,6 +161,9 @@ test "the first invisible character is reported, ahead of any other mistake" wit
       invisible_refusal("plan", 3, "FEFF"),
     ),
     (row, "oops\na\u{ad} 1\u{a0}\n\u{7f}", invisible_refusal("plan", 2, "00AD")),
+    (row, "oops\na\u{10fe9b} 1\u{a0}", reserved_refusal("plan", 2, "10FE9B")),
+    (row, "oops\na\u{a0} 1\u{10fe9b}", invisible_refusal("plan", 2, "00A0")),
+    ("a X z\nb X\u{10fe9b}\n", "\u{a0}", reserved_refusal("map", 2, "10FE9B")),
     ("", "\u{3000}", invisible_refusal("plan", 1, "3000")),
   )
   with_state(adjacency, plan, () => {
@@ -416,13 +419,12 @@ test "an allowance doesn't excuse a fragment that borders don't connect" with sc
   })
 }
 
-test "a private-use character that stands for an invalid byte is replaced in a reason"
+test "a private-use character that stands for an invalid byte is refused in a reason"
     with scenarios {
   with_state("a X\ni X\n", "a 1\ni 1\n", () => {
     write_file("allow", "a i ferry\u{10fe9b}\n")
     Exec.register("check", script(:quick, "fragment 1 a\nfragment 1 i\n"))
-    expect output_and_code("--allow allow")
-      == ("district 1: joined by 1 allowance\n  allowance a i: ferry\u{fffd}\n", 0)
+    expect run_command("{files} --allow allow check") == reserved_refusal("allow", 1, "10FE9B")
   })
 }
 

@@ -1,5 +1,4 @@
 // Turns the verdicts into what the reviewer sees.
-import printf
 import ./exceptions { Allowance }
 import ./findings { Findings }
 import ./state_map { StateMap }
@@ -36,8 +35,8 @@ pub fn text(found: Findings, verdicts: [Verdict]) -> Text {
     }
   }
 
-  // The files have no control characters, but may have private-use ones that stand for raw bytes.
-  output.split('\n').map(line => printf.replace_control_chars(line)).join("\n")
+  // Nothing needs escaping, since a file with a character that's unsafe to print is refused.
+  output
 }
 
 // Unlike `with_noun`, this puts no commas in the number.

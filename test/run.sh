@@ -136,9 +136,9 @@ diff /dev/null out
 echo 'county-stitch: "pasted", line 3: it has the invisible character U+00A0' | diff - err
 
 # The water's name is compared byte for byte, though arguments have a form for invalid bytes.
-printf 'a 1\nb \364\217\272\233\nc 2\n' > private
-for name in '\364\217\272\233 water' '\233 contiguous'; do
-  expect_exit 0 "$PROGRAM" --adjacency row --plan private --water "$(printf "${name% *}")" \
+printf 'a 1\nb \357\277\275\nc 2\n' > replaced
+for name in '\357\277\275 water' '\233 contiguous' '\364\217\272\233 contiguous'; do
+  expect_exit 0 "$PROGRAM" --adjacency row --plan replaced --water "$(printf "${name% *}")" \
     awk -f check.awk
   expect_text out "$(printf '\357\277\275'): ${name#* }"
 done
