@@ -1,9 +1,5 @@
 # Notes
 
-## Open question
-
-- Should a CSV plan be able to name a district `District 1`, with a space? The ticket says that a name is its field's text, exactly. But rule 8 counts a space as invisible, since `1` and `1 ` would pass one district off as two, and spaces separate the words that a checker reads and prints. So for now a district with white space in its name is refused, and is never trimmed. Allowing it would take a change to every checker.
-
 ## Rules that must always hold
 
 1. A district is called contiguous only if links across county lines merge all of its fragments into one group, and only if it's really connected, whatever the checker prints.
@@ -17,7 +13,7 @@
 9. No name or reason can send a control character to the terminal, in the results or in a message.
 10. A district is called joined only if its own borders and the allowances printed under it connect all of its precincts, and none of those allowances could be left out.
 11. Apart from the water itself, neither `--allow` nor `--water` changes which districts are called contiguous or unknown.
-12. Water joins nothing, and never causes exit code 1 or 3.
+12. Water joins nothing, and never causes exit code 1 or 3 by itself. But a checker that misreports the water makes its county unreadable, and so that county's other districts unknown.
 13. A plan in CSV gets the same results and exit code as the same plan in words.
 14. Only `--csv` makes a file be read as CSV, whatever it's called, and then only the plan.
 15. A CSV row is never skipped if another row has its district.
@@ -37,7 +33,6 @@
 - A skipped header is logged only if the inputs are accepted. The log cuts each field at about 1,000 bytes.
 - The message about an invisible or reserved character never shows the character itself.
 - A line of allowances is checked even if this plan would ignore it. A carriage return between its words is reported ahead of its other mistakes.
-- A report is judged on its water as on its land. So a checker that gets the water wrong makes its county unreadable, and that county's other districts unknown.
 - Blank lines, which have only white space, are skipped everywhere. There are no comments, and only a CSV plan can have a header.
 - A CSV header's fields may be empty or have white space, but no other invisible character. A row of empty fields, such as `,`, isn't a blank line.
 - In a CSV plan, a carriage return that isn't part of a CRLF counts as a space in its field.
