@@ -504,6 +504,7 @@ fn read_csv_plan(
     }
   }
 
+  // There's no header, so a first row with an unknown precinct is refused like any other.
   read_csv_rows(lines, 0, ids, edit districts)
 }
 
