@@ -31,6 +31,72 @@ test "the results go to standard output, and the log to standard error" with sce
   })
 }
 
+test "each check is sent its own county, and may report in any order" with scenarios {
+  with_state(
+    "a1 Ash a2 b1\na2 Ash a3\na3 Ash b1 a3\nb1 Birch\n",
+    "a1 1\na2 2\na3 1\nb1 1\n",
+    () => {
+      for report in [
+        "link a3 Birch\nfragment 1 a1\nfragment 2 a2\nfragment 1 a3\nlink a1 Birch\n",
+        "fragment 1 b1\nlink b1 Ash\nlink b1 Ash",
+      ] {
+        Exec.register_once("check", Script { steps: [:read_to_end, :stdout(report)] })
+      }
+
+      expect output_and_code("") == ("district 1: contiguous\ndistrict 2: contiguous\n", 0)
+      expect Exec.stdin_of(0) == """
+        precinct a1 1
+        precinct a2 2
+        precinct a3 1
+        border a1 a2
+        crossing a1 b1 Birch
+        border a2 a3
+        crossing a3 b1 Birch
+
+        """
+      expect Exec.stdin_of(1) == "precinct b1 1\ncrossing b1 a1 Ash\ncrossing b1 a3 Ash\n"
+    },
+  )
+}
+
+test "a check that hangs or fails costs only its own county's districts" with scenarios {
+  with_state("a X\nb X\nc Slow\nd Broken\ne X\n", "a 1\nb 1\nc 2\nd 2\ne 3\n", () => {
+    Exec.register_once("check", script(:quick, "fragment 1 a\nfragment 1 b\nfragment 3 e\n"))
+    Exec.register_once("check", script(:hangs, "fragment 2 c\n"))
+    Exec.register_once("check", script(:fails_late, "fragment 2 d\n"))
+    ran = run_command("{files} --jobs 1 --timeout 2s check")
+    expect ran.exit_code == 3 and ran.stderr.contains("check timed out")
+    expect ran.stdout == """
+      district 1: split into 2 pieces
+        piece 1: a
+        piece 2: b
+      district 2: unknown
+        county Slow timed out
+        county Broken failed
+      district 3: contiguous
+
+      """
+  })
+}
+
+test "a check that trespasses or omits a link costs only its own districts" with scenarios {
+  with_state("a X b\nb Y c\nc Z\n", "a 1\nb 2\nc 3\n", () => {
+    Exec.register_once("check", script(:quick, "fragment 1 a\nlink a Y\nfragment 2 b\n"))
+    Exec.register_once("check", script(:quick, "fragment 2 b\nlink b X\nlink b Z\n"))
+    Exec.register_once("check", script(:quick, "fragment 3 c\n"))
+    ran = run_command("{files} check")
+    expect ran.exit_code == 3 and ran.stderr.contains("precinct b isn't in this county")
+    expect ran.stdout == """
+      district 1: unknown
+        county X sent output that can't be read
+      district 2: contiguous
+      district 3: unknown
+        county Z sent output that can't be read
+
+      """
+  })
+}
+
 test "there's no upper limit on jobs" with scenarios {
   with_two_counties(() => {
     for report in reports { Exec.register_once("check", script(:quick, report)) }
@@ -292,6 +358,12 @@ test "mistakes in the three files are reported in order, and a plan of water las
     ("a X\ni X\n", "a 1\ni 1\u{ad}\n", pasted, invisible_refusal("plan", 2, "00AD")),
     ("a X\ni X\n", "a 1\n", pasted, invisible_refusal("allow", 1, "00A0")),
     ("", "a 1\n", "oops\n{pasted}", invisible_refusal("allow", 2, "00A0")),
+    (
+      "a X z\ni X\n",
+      "a 1\ni 1\n",
+      "oops\na i ferry\u{10feff}\n",
+      reserved_refusal("allow", 2, "10FEFF"),
+    ),
     ("", "a 1\n", "oops\n", refusal(`"map": it has no precincts`)),
     ("a X\ni X\n", "a 1\n", "oops\n", refusal(`"plan": precinct i has no district`)),
     ("a X\n", "a 1\n", "oops\n", refusal(`"allow", line 1: expected two precincts and a reason`)),
@@ -308,9 +380,10 @@ test "allowances that can't be read come after the other files' mistakes" with s
   (plan, expected) = each(
     ("a 1\u{ad}\n", invisible_refusal("plan", 1, "00AD")),
     ("", refusal(`"plan": precinct a has no district`)),
-    ("a 1\n", refusal("\"{file}\": {problem}")),
+    ("a 1\n", refusal(`"plan": precinct b has no district`)),
+    ("a 1\nb 1\n", refusal("\"{file}\": {problem}")),
   )
-  with_state("a X\n", plan, () => {
+  with_state("a X b\nb X\n", plan, () => {
     write_file("latin", [u8(0xe9)])
     expect run_command("{files} --allow {file} --water 1 check") == expected
   })
@@ -429,21 +502,26 @@ test "a private-use character that stands for an invalid byte is refused in a re
 }
 
 test "if --water or --allow is given twice, the last counts" with scenarios {
-  with_state("a X\ni X\nv X\nw X\n", "a 1\ni 1\nv Lake\nw Sea\n", () => {
-    write_file("bridges", "a i bridge\n")
-    write_file("ferries", "a i ferry\n")
-    report = "fragment 1 a\nfragment 1 i\nfragment Lake v\nfragment Sea w\n"
-    Exec.register("check", script(:quick, report))
-    expected = """
-      district 1: joined by 1 allowance
-        allowance a i: ferry
-      district Lake: contiguous
-      district Sea: water, 1 precinct
+  (first, pair) = each(("bridges", "a i"), ("missing", "i a"))
+  with_state(
+    each("a X\ni X\nv X\nw X\n", "a X v\ni X w\nv X\nw X\n"),
+    "a 1\ni 1\nv Lake\nw Sea\n",
+    () => {
+      write_file("bridges", "a i bridge\n")
+      write_file("ferries", "{pair} ferry\n")
+      report = "fragment 1 a\nfragment 1 i\nfragment Lake v\nfragment Sea w\n"
+      Exec.register("check", script(:quick, report))
+      expected = """
+        district 1: joined by 1 allowance
+          allowance {pair}: ferry
+        district Lake: contiguous
+        district Sea: water, 1 precinct
 
-      """
-    expect output_and_code("--water Lake --allow bridges --water Sea --allow ferries")
-      == (expected, 0)
-  })
+        """
+      expect output_and_code("--water Lake --allow {first} --water Sea --allow ferries")
+        == (expected, 0)
+    },
+  )
 }
 
 const strip = "a Ash b\nb Ash c\nc Birch d\nd Birch\n"
@@ -527,6 +605,16 @@ test "a first row that shares its district isn't skipped as a header" with scena
     expect run_command("{files} --csv check")
       == refusal("\"plan\", line {line}: precinct i isn't in the adjacency file")
     expect Exec.calls.is_empty()
+  })
+}
+
+test "a later line that isn't a row has no say in whether the first is a header" with scenarios {
+  (plan, message) = each(
+    ("z,1\nb,\"2\na,1\n", "line 1: precinct z isn't in the adjacency file"),
+    ("z,1\nb,2\na,1,x\n", "line 3: expected two fields, a precinct and its district"),
+  )
+  with_state("a X b\nb X\n", plan, () => {
+    expect run_command("{files} --csv check") == refusal("\"plan\", {message}")
   })
 }
 
