@@ -2,7 +2,7 @@
 // in CSV.
 import csv
 import ./exceptions { Allowance }
-import ./invisible { is_visible }
+import ./characters { is_legible }
 import ./state_map { DistrictId, Precinct, PrecinctId, StateMap }
 
 pub type Source = adjacency | plan | allowances
@@ -20,10 +20,10 @@ pub data Header { line: Size, first: Text, second: Text }
 // Numbers names in the order that they first appear.
 type Numbering { numbers: Map<Text, Size> = Map() }
   claim every at, entry in @numbers.entry_list() { entry.value == at }
-  claim every name, _ in @numbers { is_visible(name) }
+  claim every name, _ in @numbers { is_legible(name) }
 
 fn Numbering.number(edit self, name: Str) -> Size {
-  proved require is_visible(name)
+  proved require is_legible(name)
   claim @numbers.get(name) == result
   claim every other, number in old @numbers { @numbers.get(other) == number }
 
@@ -33,7 +33,7 @@ fn Numbering.number(edit self, name: Str) -> Size {
 
 fn Numbering.names(self) -> Set<Text> {
   claim every name, number in @numbers { number < result.size and result.keys()[number] == name }
-  claim every name in result.keys() { is_visible(name) }
+  claim every name in result.keys() { is_legible(name) }
 
   Set.of(@numbers.keys())
 }
@@ -46,13 +46,13 @@ spec fn share_border(rows: [Row], a: Int, b: Int) -> Bool {
     and (rows[a].neighbors.has(rows[b].name) or rows[b].neighbors.has(rows[a].name))
 }
 
-pub spec fn has_visible_names(map: StateMap) -> Bool {
-  (every precinct in map.precincts { is_visible(precinct.name) })
-    and (every county in map.counties { is_visible(county.name) })
-    and every district in map.districts { is_visible(district.name) }
+pub spec fn has_legible_names(map: StateMap) -> Bool {
+  (every precinct in map.precincts { is_legible(precinct.name) })
+    and (every county in map.counties { is_legible(county.name) })
+    and every district in map.districts { is_legible(district.name) }
 }
 
-// The allowances are only searched for invisible characters. `read_allowances` does the rest.
+// The allowances are only searched for forbidden characters. `read_allowances` does the rest.
 pub fn read_map(
   adjacency: Str,
   plan: Str,
@@ -101,12 +101,12 @@ pub fn read_map(
     }
   }
 
-  claim if succeeds { has_visible_names(result) and has_visible_words(allowances) }
+  claim if succeeds { has_legible_names(result) and has_legible_words(allowances) }
 
   // These come first, since an invisible character is often the cause of another mistake.
-  refuse_invisible(:adjacency, adjacency)
-  refuse_invisible(:plan, plan)
-  refuse_invisible(:allowances, allowances)
+  refuse_forbidden_characters(:adjacency, adjacency)
+  refuse_forbidden_characters(:plan, plan)
+  refuse_forbidden_characters(:allowances, allowances)
 
   rows = read_rows(adjacency)
   ids = precinct_ids(rows)
@@ -220,8 +220,8 @@ pub fn read_allowances(map: StateMap, file: Str) -> List<Allowance> {
   allowances
 }
 
-// Returns none if the plan has no district of this name.
-pub fn find_water(map: StateMap, name: [u8]) -> DistrictId? {
+// Returns the district of this name, if the plan has one, and refuses a plan that has no other.
+pub fn read_water(map: StateMap, name: [u8]) -> DistrictId? {
   claim fails == (map.districts is [only] and only.name == name)
   claim if succeeds {
     every id, district in map.districts { (result == id) == (district.name == name) }
@@ -242,31 +242,31 @@ fn known_precinct(ids: Map<Text, PrecinctId>, name: Str, source: Source, line: I
   ids.get(name) else fail invalid(source, line, "precinct {name} isn't in the adjacency file")
 }
 
-spec fn has_visible_words(file: Str) -> Bool {
+spec fn has_legible_words(file: Str) -> Bool {
   every text in file.lines() {
-    every word in text.word_list() { is_visible(word) }
+    every word in text.word_list() { is_legible(word) }
   }
 }
 
-fn refuse_invisible(source: Source, file: Str) {
-  claim succeeds == every text in file.lines() { invisible.is_allowed(text) }
-  claim if succeeds { has_visible_words(file) }
+fn refuse_forbidden_characters(source: Source, file: Str) {
+  claim succeeds == every text in file.lines() { characters.is_allowed(text) }
+  claim if succeeds { has_legible_words(file) }
 
   // `lines` drops one byte-order mark, which spreadsheets put at the start of what they export.
   for index, text in file.lines() {
-    if text.chars.first_where(invisible.is_forbidden) is some(c) {
+    if text.chars.first_where(characters.is_forbidden) is some(c) {
       code = Int(c).hex(4).upper_ascii()
-      kind: LogLine = if invisible.is_reserved(c) { "reserved" } else { "invisible" }
+      kind: LogLine = if characters.is_reserved(c) { "reserved" } else { "invisible" }
       fail invalid(source, index + 1, "it has the {kind} character U+{code}")
     }
 
-    proof invisible.words_are_visible(text)
+    proof characters.words_are_legible(text)
   }
 }
 
 fn read_rows(adjacency: Str) -> List<Row> {
-  claim if succeeds and has_visible_words(adjacency) {
-    every row in result { is_visible(row.name) and is_visible(row.county) }
+  claim if succeeds and has_legible_words(adjacency) {
+    every row in result { is_legible(row.name) and is_legible(row.county) }
   }
 
   var rows = List<Row>()
@@ -391,7 +391,7 @@ fn read_plan(
   ids: Map<Text, PrecinctId>,
   edit districts: Numbering,
 ) -> List<DistrictId?> {
-  proved require has_visible_words(plan)
+  proved require has_legible_words(plan)
   claim if succeeds { are_assigned(plan.lines(), ids, result, districts) }
 
   var district_of = List<DistrictId?>.filled(ids.size, none)
@@ -561,9 +561,9 @@ fn read_csv_rows(
     (name, district) = read_csv_row(text, line)
     if district.is_empty() { fail invalid(:plan, line, "precinct {name} has no district") }
 
-    // White space is all that `refuse_invisible` lets by. It would pass "1" and "1 " off as two
-    // districts, and a checker would take "District 1" for two words.
-    if invisible.has_invisible(district) {
+    // It would pass "1" and "1 " off as two districts, and a checker would take "District 1" for
+    // two words.
+    if has_white_space(district) {
       fail invalid(:plan, line, "district {district} has white space in its name")
     }
 
@@ -572,6 +572,13 @@ fn read_csv_rows(
   }
 
   district_of
+}
+
+// White space is the only illegible thing left in a file that has no forbidden character.
+fn has_white_space(field: Str) -> Bool {
+  claim result == not is_legible(field)
+
+  field.chars.first_where(characters.is_illegible) is not none
 }
 
 // Takes one line, since a field never runs on to the next.

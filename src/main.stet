@@ -58,7 +58,7 @@ fn read_inputs(options: Options) -> (StateMap, Exceptions, inputs.Header?) {
   map = inputs.read_map(adjacency, plan, allow, format)
   allowances = inputs.read_allowances(map, allow)
   water = if options.water is some(name) {
-    inputs.find_water(map, system.raw_name_bytes(name))
+    inputs.read_water(map, system.raw_name_bytes(name))
   } else {
     none
   }
@@ -120,8 +120,8 @@ fn main() -> u8 {
       and last read_inputs returned (_, excused, _)
       and result == summary.exit_code(stitch.verdicts(found, excused)))
 
-  // No check starts, and so no verdict is given, on a map with an invisible character in a name.
-  claim before checks.check_counties(checked, _) { inputs.has_visible_names(checked) }
+  // No check starts, and so no verdict is given, on a map with an illegible name.
+  claim before checks.check_counties(checked, _) { inputs.has_legible_names(checked) }
 
   options = cli.read<Options>("county-stitch") catch e { return cli.report(e) }
   (map, excused, header) = read_inputs(options) catch e {

@@ -28,7 +28,7 @@ def refused_character(name):
 
 for start in range(0, 0x110000, 0x1000):
     if start == 0xE0000:
-        continue  # All 4,096 are invisible, as src/invisible.tests shows, and each would take a run.
+        continue  # All 4,096 are invisible, as src/characters.tests shows, and each would take a run.
 
     codes = [code for code in range(start, start + 0x1000) if not 0xD800 <= code <= 0xDFFF]
     name = "".join(chr(code) for code in codes if chr(code) not in " \t\n\r\f")

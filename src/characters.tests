@@ -10,11 +10,12 @@ fn is_listed(code: Int) -> Bool {
   }
 }
 
-test "of all characters, just those that Unicode lists and the reserved ones are invisible" {
+test "of all characters, just those that Unicode lists and the reserved ones are illegible" {
   for code in 0..=0x10ffff {
     c = Char.of(u32(code)) else continue
     reserved = 0x10fe80 <= code <= 0x10feff
-    expect (code, is_invisible(c), is_reserved(c)) == (code, is_listed(code) or reserved, reserved)
-    expect is_invisible(c) or not c.is_unsafe_to_print()
+    expect (code, is_illegible(c), is_reserved(c)) == (code, is_listed(code) or reserved, reserved)
+    expect (code, is_invisible(c)) == (code, is_listed(code))
+    expect is_illegible(c) or not c.is_unsafe_to_print()
   }
 }

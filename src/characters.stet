@@ -1,33 +1,31 @@
-// Characters that a reviewer can't see, and that could make two different names look like one.
+// Which characters a name or a file may not have.
 import unicode
+
+// A reviewer can't see these, so they could make two different names look like one.
+fn is_invisible(c: Char) -> Bool {
+  match unicode.category(c) {
+    :control | :format | :space_separator | :line_separator | :paragraph_separator => true
+    else => unicode.is_default_ignorable(c)
+  }
+}
 
 // Stet uses these private-use characters to stand for bytes that aren't UTF-8. So a name with one
 // would be changed on its way to a checker's COUNTY, or to the log.
 pub fn is_reserved(c: Char) -> Bool { c is '\u{10fe80}'..='\u{10feff}' }
 
-// The reserved characters count too, since they can't be shown as they are.
-pub fn is_invisible(c: Char) -> Bool {
+// No name may have one of these.
+pub fn is_illegible(c: Char) -> Bool {
   // Nearly all of a file is printable ASCII, which needs no lookup.
-  if c is '!'..='~' { return false }
-  match unicode.category(c) {
-    :control | :format | :space_separator | :line_separator | :paragraph_separator => true
-    else => unicode.is_default_ignorable(c) or is_reserved(c)
-  }
+  c is not '!'..='~' and (is_invisible(c) or is_reserved(c))
 }
 
-// A file may have only the invisible characters that separate its words and lines.
+// Nor may a file, apart from the white space that separates its words and lines.
 pub fn is_forbidden(c: Char) -> Bool {
-  c is not ' ' | '\t' | '\n' | '\r' | '\u{c}' and is_invisible(c)
+  c is not ' ' | '\t' | '\n' | '\r' | '\u{c}' and is_illegible(c)
 }
 
-pub spec fn is_visible(name: [u8]) -> Bool {
-  every c: Char { not (is_invisible(c) and utf8_chars(name).has(Int(c))) }
-}
-
-pub fn has_invisible(name: Str) -> Bool {
-  claim result == not is_visible(name)
-
-  name.chars.first_where(is_invisible) is not none
+pub spec fn is_legible(name: [u8]) -> Bool {
+  every c: Char { not (is_illegible(c) and utf8_chars(name).has(Int(c))) }
 }
 
 pub spec fn is_allowed(line: [u8]) -> Bool {
@@ -35,9 +33,9 @@ pub spec fn is_allowed(line: [u8]) -> Bool {
 }
 
 // A line's words have only its characters, and none of those that separate them.
-pub proof fn words_are_visible(line: [u8]) {
+pub proof fn words_are_legible(line: [u8]) {
   require is_utf8(line), is_allowed(line)
-  claim every word in line.word_list() { is_visible(word) }
+  claim every word in line.word_list() { is_legible(word) }
   decreases line.size
 
   start = line.word_start(0)
@@ -46,7 +44,7 @@ pub proof fn words_are_visible(line: [u8]) {
   utf8_chars_cut(line, end)
   utf8_chars_cut(line[..end], start)
   decodes_to_no_space(line[start..end])
-  words_are_visible(line[end..])
+  words_are_legible(line[end..])
 }
 
 proof fn decodes_to_no_space(word: [u8]) {
