@@ -47,9 +47,9 @@ proof fn right_verdict_matches_map(
   ids = members(found, district)
   match verdict {
     :water | :unknown(_) => {}
-    :contiguous => joined_is_one_area(found, district, ids, [])
+    :contiguous => stitched_is_one_area(found, district, ids, [])
     :joined(used) => {
-      joined_is_one_area(found, district, ids, used)
+      stitched_is_one_area(found, district, ids, used)
       prove every one in used {
         not is_one_area_with(found.map, ids, used.filter(other => other != one))
       } by {
@@ -61,7 +61,7 @@ proof fn right_verdict_matches_map(
 
       // Nothing leads out of a piece, so the argument for a whole district works for one too.
       prove every piece in pieces { is_one_area_with(found.map, piece, used) } by {
-        joined_is_one_area(found, district, piece, used)
+        stitched_is_one_area(found, district, piece, used)
       }
     }
   }
@@ -118,13 +118,13 @@ spec fn is_closed(found: Findings, district: DistrictId, ids: [PrecinctId]) -> B
 }
 
 // A division that cuts no border among `ids` cuts no fragment there, and no link.
-proof fn joined_is_one_area(
+proof fn stitched_is_one_area(
   found: Findings,
   district: DistrictId,
   ids: [PrecinctId],
   used: [Allowance],
 ) {
-  require is_connected(found, ids, used) and is_closed(found, district, ids)
+  require is_connected_by_reports(found, ids, used) and is_closed(found, district, ids)
   require every allowance in used {
     lies_in(found.map, allowance, district) and ids.has(allowance.from) == ids.has(allowance.to)
   }

@@ -54,7 +54,7 @@ pub type Findings {
 
   // The district's own borders lead from each precinct to the one that its fragment is known by.
   claim every id, fragment in @fragment_of {
-    if fragment is some(first) { are_connected(@map, id, first) }
+    if fragment is some(first) { are_connected_by_district_borders(@map, id, first) }
   }
 
   // A finished county has reported a fragment for every precinct, and all of its links. No two of
@@ -63,7 +63,8 @@ pub type Findings {
     if @statuses[precinct.county] == :finished { is_reported(@map, @fragment_of, @links, id) }
   }
 
-pub spec fn are_connected(map: StateMap, a: PrecinctId, b: PrecinctId) -> Bool {
+// Whether a path leads from a to b, through precincts of one district that touch.
+pub spec fn are_connected_by_district_borders(map: StateMap, a: PrecinctId, b: PrecinctId) -> Bool {
   every side: List<Bool> {
     if cuts_no_district(map, side) { side.get(a) == side.get(b) }
   }
@@ -297,7 +298,7 @@ fn Findings.fragment_members(
   }
 
   claim if succeeds {
-    every id in result { are_connected(@map, id, result[0]) }
+    every id in result { are_connected_by_district_borders(@map, id, result[0]) }
   }
 
   var members = List<PrecinctId>(), seen = Set<PrecinctId>()

@@ -111,20 +111,20 @@ fn main() -> u8 {
   // What's printed, and the exit code, come from the verdicts on what the checks reported.
   claim before io.write_stdout(output) {
     last checks.check_counties returned found
-      and last read_inputs returned (_, excused, _)
-      and output == summary.text(found, stitch.verdicts(found, excused))
+      and last read_inputs returned (_, exceptions, _)
+      and output == summary.text(found, stitch.verdicts(found, exceptions))
   }
 
   claim not (checks.check_counties called and io.write_stdout never failed)
     or (last checks.check_counties returned found
-      and last read_inputs returned (_, excused, _)
-      and result == summary.exit_code(stitch.verdicts(found, excused)))
+      and last read_inputs returned (_, exceptions, _)
+      and result == summary.exit_code(stitch.verdicts(found, exceptions)))
 
   // No check starts, and so no verdict is given, on a map with an illegible name.
   claim before checks.check_counties(checked, _) { inputs.has_legible_names(checked) }
 
   options = cli.read<Options>("county-stitch") catch e { return cli.report(e) }
-  (map, excused, header) = read_inputs(options) catch e {
+  (map, exceptions, header) = read_inputs(options) catch e {
     return match e {
       io.Error(reason) => io.report(2, "county-stitch: {reason}")
       inputs.InvalidInput(mistake) => report_invalid(options, mistake)
@@ -138,7 +138,7 @@ fn main() -> u8 {
   })
 
   for line in unlogged { Log.line(line) }
-  verdicts = stitch.verdicts(found, excused)
+  verdicts = stitch.verdicts(found, exceptions)
   io.write_stdout(summary.text(found, verdicts)) catch e {
     return io.report(4, "county-stitch: the results weren't all written: {e}")
   }

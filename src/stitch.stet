@@ -30,7 +30,7 @@ spec fn is_crossing(map: StateMap, a: PrecinctId, b: PrecinctId) -> Bool {
 }
 
 // Whether b stands for a's fragment, or a reported link leads from a to b.
-spec fn is_joined(found: Findings, a: PrecinctId, b: PrecinctId) -> Bool {
+spec fn is_stitched(found: Findings, a: PrecinctId, b: PrecinctId) -> Bool {
   a < found.fragment_of.size
     and (found.fragment_of[a] == b
       or is_crossing(found.map, a, b) and found.links.has((a, found.map.precincts[b].county)))
@@ -41,12 +41,13 @@ spec fn is_joined(found: Findings, a: PrecinctId, b: PrecinctId) -> Bool {
 spec fn is_clean_cut(found: Findings, side: [Bool]) -> Bool {
   side.size == found.map.precincts.size and every a in 0..side.size {
     every b in 0..side.size {
-      if is_joined(found, a, b) { side[a] == side[b] }
+      if is_stitched(found, a, b) { side[a] == side[b] }
     }
   }
 }
 
-spec fn is_connected(found: Findings, ids: [PrecinctId], used: [Allowance]) -> Bool {
+// Whether the reported fragments and links connect these precincts, with these allowances' help.
+spec fn is_connected_by_reports(found: Findings, ids: [PrecinctId], used: [Allowance]) -> Bool {
   every side: List<Bool> {
     if is_clean_cut(found, side) and cuts_no_allowance(side, used) {
       every a in ids {
@@ -130,7 +131,7 @@ spec fn are_separate_pieces(
     and every piece in pieces {
       piece.size > 0
         and has_no_repeats(piece)
-        and is_connected(found, piece, used)
+        and is_connected_by_reports(found, piece, used)
         and every a in piece {
           a < map.precincts.size and every b in 0..map.precincts.size {
             if touches(map, a, b) or found.fragment_of.get(a) == some(some(b)) { piece.has(b) }
@@ -150,11 +151,11 @@ spec fn is_right(
     :unknown(counties) =>
       not is_finished(found, district) and are_at_fault(found, district, counties)
     :contiguous =>
-      is_finished(found, district) and is_connected(found, members(found, district), [])
+      is_finished(found, district) and is_connected_by_reports(found, members(found, district), [])
     :joined(used) => is_finished(found, district)
       and used.size > 0
       and are_used_fairly(found, allowances, district, used)
-      and is_connected(found, members(found, district), used)
+      and is_connected_by_reports(found, members(found, district), used)
     :split(pieces, used) => is_finished(found, district)
       and pieces.size > 1
       and are_used_fairly(found, allowances, district, used)
@@ -164,15 +165,18 @@ spec fn is_right(
 }
 
 // Returns a verdict for each district, in the map's order.
-pub fn verdicts(found: Findings, excused: Exceptions = Exceptions {}) -> List<Verdict> {
+pub fn verdicts(found: Findings, exceptions: Exceptions = Exceptions {}) -> List<Verdict> {
   claim result.size == found.map.districts.size
-  claim every district, verdict in result { (verdict is :water) == (excused.water == district) }
-  claim every district, verdict in result { is_right(found, excused.allowances, district, verdict) }
-  claim every district, verdict in result { matches_map(found, district, verdict) } by {
-    right_verdict_matches_map(found, excused.allowances, district, verdict)
+  claim every district, verdict in result { (verdict is :water) == (exceptions.water == district) }
+  claim every district, verdict in result {
+    is_right(found, exceptions.allowances, district, verdict)
   }
 
-  // Apart from the water, what's excused has no say in which districts are unknown or contiguous.
+  claim every district, verdict in result { matches_map(found, district, verdict) } by {
+    right_verdict_matches_map(found, exceptions.allowances, district, verdict)
+  }
+
+  // Apart from the water, the exceptions have no say in which districts are unknown or contiguous.
   claim every district, verdict in result {
     if verdict is not :water {
       (verdict is not :unknown(_)) == is_finished(found, district)
@@ -181,14 +185,14 @@ pub fn verdicts(found: Findings, excused: Exceptions = Exceptions {}) -> List<Ve
     }
   }
 
-  (group_of, used) = apply_allowances(found, groups(found), excused.allowances)
+  (group_of, used) = apply_allowances(found, groups(found), exceptions.allowances)
   used_in = by_district(found.map, used)
   List.filled_by(found.map.districts.size, district => {
-    if excused.water == district { return :water }
+    if exceptions.water == district { return :water }
     own = used_in.get(district) else []
     proof own_allowances_are_enough(found, group_of, used, district, own)
     proof some_are_needed(found, used, own)
-    judge(found, excused.allowances, group_of, own, district)
+    judge(found, exceptions.allowances, group_of, own, district)
   })
 }
 
@@ -199,7 +203,7 @@ spec fn are_groups(found: Findings, group_of: [Size], used: [Allowance]) -> Bool
   count == found.map.precincts.size
     and (every a in 0..count {
       every b in 0..count {
-        if is_joined(found, a, b) { group_of[a] == group_of[b] }
+        if is_stitched(found, a, b) { group_of[a] == group_of[b] }
       }
     })
     and (every allowance in used { group_of.get(allowance.from) == group_of.get(allowance.to) })
@@ -221,7 +225,7 @@ spec fn are_district_groups(
   count == found.map.precincts.size
     and (every a in 0..count {
       every b in 0..count {
-        if is_joined(found, a, b) { group_of[a] == group_of[b] }
+        if is_stitched(found, a, b) { group_of[a] == group_of[b] }
       }
     })
     and every side: List<Bool> {
@@ -238,37 +242,37 @@ spec fn are_district_groups(
 fn groups(found: Findings) -> List<Size> {
   claim are_groups(found, result, [])
 
-  merge(found.map.precincts.size, joins(found))
+  merge(found.map.precincts.size, stitches(found))
 }
 
 // The pairs of precincts that a fragment or a link holds together.
-fn joins(found: Findings) -> List<(PrecinctId, PrecinctId)> {
+fn stitches(found: Findings) -> List<(PrecinctId, PrecinctId)> {
   claim every (a, b) in result {
-    a < found.map.precincts.size and b < found.map.precincts.size and is_joined(found, a, b)
+    a < found.map.precincts.size and b < found.map.precincts.size and is_stitched(found, a, b)
   }
 
   claim every a in 0..found.map.precincts.size {
     every b in 0..found.map.precincts.size {
-      if is_joined(found, a, b) { result.has((a, b)) }
+      if is_stitched(found, a, b) { result.has((a, b)) }
     }
   }
 
   var pairs = List<(PrecinctId, PrecinctId)>()
   for id in 0..found.map.precincts.size {
-    for other in joined_to(found, id) { pairs.push((id, other)) }
+    for other in stitched_to(found, id) { pairs.push((id, other)) }
   }
 
   pairs
 }
 
-fn joined_to(found: Findings, id: PrecinctId) -> List<PrecinctId> {
+fn stitched_to(found: Findings, id: PrecinctId) -> List<PrecinctId> {
   require id < found.map.precincts.size
   claim every other in result {
-    other < found.map.precincts.size and is_joined(found, id, other)
+    other < found.map.precincts.size and is_stitched(found, id, other)
   }
 
   claim every other in 0..found.map.precincts.size {
-    if is_joined(found, id, other) { result.has(other) }
+    if is_stitched(found, id, other) { result.has(other) }
   }
 
   near = found.map.precincts[id]
