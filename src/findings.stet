@@ -205,7 +205,8 @@ pub fn Findings.accept(edit self, county: CountyId, line: Line?) {
   // A line is accepted exactly when it's valid.
   claim succeeds == is_valid(old self, county, line)
 
-  // A fragment's precincts end up together, and apart from all others. Nothing else is recorded.
+  // A fragment's precincts end up together, and apart from all others. Any other line, and any
+  // that's rejected, leaves the fragments as they were.
   claim if succeeds and line is some(:fragment(_, names)) {
     every id, precinct in @map.precincts {
       if names.has(precinct.name) {
@@ -220,7 +221,7 @@ pub fn Findings.accept(edit self, county: CountyId, line: Line?) {
     @fragment_of == old @fragment_of
   }
 
-  // A link is added as it was written, and no other link is added or lost.
+  // An accepted link is added as it was written, and no other link is added or lost.
   claim if succeeds and line is some(:link(name, far_name)) {
     every id: PrecinctId {
       every far: CountyId {
@@ -236,9 +237,7 @@ pub fn Findings.accept(edit self, county: CountyId, line: Line?) {
   // No line moves a precinct to another fragment.
   claim every id, fragment in old @fragment_of { fragment is none or @fragment_of[id] == fragment }
 
-  // A rejected line adds nothing, and spoils its own county alone.
-  claim if line is none { fails }
-  claim if fails { @fragment_of == old @fragment_of and @links == old @links }
+  // A rejected line spoils its own county alone.
   claim @statuses
     == if fails { (old @statuses).with_item_at(county, :unreadable) } else { old @statuses }
 
