@@ -1,5 +1,6 @@
 // Joins fragments across county lines, and then pieces by allowances, and judges each district.
-part areas, lemmas
+// The steps are here, in order. The terms that their claims use are in the parts, by subject.
+part stitch/group_terms, stitch/verdict_terms, stitch/allowance_proofs, stitch/area_proofs
 
 import graph
 import ./exceptions {
@@ -16,153 +17,6 @@ pub type Verdict =
   | split(pieces: List<List<PrecinctId>>, used: List<Allowance>)
   | unknown(unfinished: List<CountyId>)
   | water
-
-// Whether a and b share a border, and are in the same district.
-spec fn touches(map: StateMap, a: PrecinctId, b: PrecinctId) -> Bool {
-  a < map.precincts.size
-    and map.precincts[a].neighbors.has(b)
-    and map.precincts[a].district == map.precincts[b].district
-}
-
-// Whether they touch across a county line.
-spec fn is_crossing(map: StateMap, a: PrecinctId, b: PrecinctId) -> Bool {
-  touches(map, a, b) and map.precincts[a].county != map.precincts[b].county
-}
-
-// Whether b stands for a's fragment, or a reported link leads from a to b.
-spec fn is_stitched(found: Findings, a: PrecinctId, b: PrecinctId) -> Bool {
-  a < found.fragment_of.size
-    and (found.fragment_of[a] == b
-      or is_crossing(found.map, a, b) and found.links.has((a, found.map.precincts[b].county)))
-}
-
-// A way to divide the precincts into two sides that cuts no fragment and no link. Precincts are
-// connected exactly when no such division can part them.
-spec fn is_clean_cut(found: Findings, side: [Bool]) -> Bool {
-  side.size == found.map.precincts.size and every a in 0..side.size {
-    every b in 0..side.size {
-      if is_stitched(found, a, b) { side[a] == side[b] }
-    }
-  }
-}
-
-// Whether the reported fragments and links connect these precincts, with these allowances' help.
-spec fn is_connected_by_reports(found: Findings, ids: [PrecinctId], used: [Allowance]) -> Bool {
-  every side: List<Bool> {
-    if is_clean_cut(found, side) and cuts_no_allowance(side, used) {
-      every a in ids {
-        every b in ids { side.get(a) == side.get(b) }
-      }
-    }
-  }
-}
-
-spec fn cuts_only(found: Findings, side: [Bool], used: [Allowance], one: Allowance) -> Bool {
-  is_clean_cut(found, side) and every other in used { is_cut(other, side) == (other == one) }
-}
-
-// Whether each allowance is all that holds some two areas together.
-spec fn are_needed(found: Findings, used: [Allowance]) -> Bool {
-  used.all_distinct(allowance => allowance) and every one in used {
-    any side: List<Bool> { cuts_only(found, side, used, one) }
-  }
-}
-
-// Whether those that were used are among the allowances, lie in the district and are all needed.
-spec fn are_used_fairly(
-  found: Findings,
-  allowances: [Allowance],
-  district: DistrictId,
-  used: [Allowance],
-) -> Bool {
-  are_needed(found, used) and every allowance in used {
-    allowances.has(allowance) and lies_in(found.map, allowance, district)
-  }
-}
-
-// Whether none of the district's allowances, used or not, leads from one piece to another.
-spec fn are_kept_apart(
-  map: StateMap,
-  allowances: [Allowance],
-  district: DistrictId,
-  pieces: [List<PrecinctId>],
-) -> Bool {
-  every allowance in allowances {
-    if lies_in(map, allowance, district) {
-      every piece in pieces { piece.has(allowance.from) == piece.has(allowance.to) }
-    }
-  }
-}
-
-spec fn is_finished(found: Findings, district: DistrictId) -> Bool {
-  every precinct in found.map.precincts {
-    if precinct.district == district { found.statuses[precinct.county] == :finished }
-  }
-}
-
-// Whether these are the counties that hold part of the district and didn't finish, once each.
-spec fn are_at_fault(found: Findings, district: DistrictId, counties: [CountyId]) -> Bool {
-  has_no_repeats(counties) and every county: CountyId {
-    counties.has(county) == any precinct in found.map.precincts {
-      precinct.district == district
-        and precinct.county == county
-        and found.statuses[precinct.county] != :finished
-    }
-  }
-}
-
-// Whether the pieces list each of the district's precincts once, and each piece is connected but
-// touches no other. It goes by the map's own borders, and not by the links that were reported.
-spec fn are_separate_pieces(
-  found: Findings,
-  district: DistrictId,
-  pieces: [List<PrecinctId>],
-  used: [Allowance],
-) -> Bool {
-  map = found.map
-  (every id, precinct in map.precincts {
-    (precinct.district == district) == any piece in pieces { piece.has(id) }
-  })
-    and (every i, a in pieces {
-      every j, b in pieces {
-        i == j or every id in a { not b.has(id) }
-      }
-    })
-    and every piece in pieces {
-      piece.size > 0
-        and has_no_repeats(piece)
-        and is_connected_by_reports(found, piece, used)
-        and every a in piece {
-          a < map.precincts.size and every b in 0..map.precincts.size {
-            if touches(map, a, b) or found.fragment_of.get(a) == some(some(b)) { piece.has(b) }
-          }
-        }
-    }
-}
-
-spec fn is_right(
-  found: Findings,
-  allowances: [Allowance],
-  district: DistrictId,
-  verdict: Verdict,
-) -> Bool {
-  district < found.map.districts.size and match verdict {
-    :water => true
-    :unknown(counties) =>
-      not is_finished(found, district) and are_at_fault(found, district, counties)
-    :contiguous =>
-      is_finished(found, district) and is_connected_by_reports(found, members(found, district), [])
-    :joined(used) => is_finished(found, district)
-      and used.size > 0
-      and are_used_fairly(found, allowances, district, used)
-      and is_connected_by_reports(found, members(found, district), used)
-    :split(pieces, used) => is_finished(found, district)
-      and pieces.size > 1
-      and are_used_fairly(found, allowances, district, used)
-      and are_separate_pieces(found, district, pieces, used)
-      and are_kept_apart(found.map, allowances, district, pieces)
-  }
-}
 
 // Returns a verdict for each district, in the map's order.
 pub fn verdicts(found: Findings, exceptions: Exceptions = Exceptions {}) -> List<Verdict> {
@@ -196,49 +50,7 @@ pub fn verdicts(found: Findings, exceptions: Exceptions = Exceptions {}) -> List
   })
 }
 
-// Whether two precincts have the same number exactly when fragments, links and these allowances
-// connect them.
-spec fn are_groups(found: Findings, group_of: [Size], used: [Allowance]) -> Bool {
-  count = group_of.size
-  count == found.map.precincts.size
-    and (every a in 0..count {
-      every b in 0..count {
-        if is_stitched(found, a, b) { group_of[a] == group_of[b] }
-      }
-    })
-    and (every allowance in used { group_of.get(allowance.from) == group_of.get(allowance.to) })
-    and every side: List<Bool> {
-      if is_clean_cut(found, side) and cuts_no_allowance(side, used) {
-        every a in 0..count { side.get(group_of[a]) == side[a] }
-      }
-    }
-}
-
-// The same for one district's precincts, with only its own allowances.
-spec fn are_district_groups(
-  found: Findings,
-  group_of: [Size],
-  district: DistrictId,
-  used: [Allowance],
-) -> Bool {
-  count = group_of.size
-  count == found.map.precincts.size
-    and (every a in 0..count {
-      every b in 0..count {
-        if is_stitched(found, a, b) { group_of[a] == group_of[b] }
-      }
-    })
-    and every side: List<Bool> {
-      if is_clean_cut(found, side) and cuts_no_allowance(side, used) {
-        every a in members(found, district) {
-          every b in members(found, district) {
-            if group_of.get(a) == group_of.get(b) { side.get(a) == side.get(b) }
-          }
-        }
-      }
-    }
-}
-
+// Numbers the precincts, so that two match exactly when fragments and links connect them.
 fn groups(found: Findings) -> List<Size> {
   claim are_groups(found, result, [])
 
@@ -287,10 +99,6 @@ fn stitched_to(found: Findings, id: PrecinctId) -> List<PrecinctId> {
   others
 }
 
-spec fn cuts_no_pair(side: [Bool], pairs: [(Size, Size)]) -> Bool {
-  every (a, b) in pairs { side.get(a) == side.get(b) }
-}
-
 // Labels the numbers below `count`, so that two match exactly when a chain of pairs connects them.
 fn merge(count: Size, pairs: [(Size, Size)]) -> List<Size> {
   proved require every (a, b) in pairs { a < count and b < count }
@@ -315,15 +123,6 @@ fn merge(count: Size, pairs: [(Size, Size)]) -> List<Size> {
   }
 
   sets.labels(count)
-}
-
-// Whether each allowance within one district has the same number at both ends.
-spec fn are_applied(map: StateMap, allowances: [Allowance], group_of: [Size]) -> Bool {
-  every allowance in allowances {
-    if is_in_one_district(map, allowance) {
-      group_of.get(allowance.from) == group_of.get(allowance.to)
-    }
-  }
 }
 
 // Merges the groups that allowances connect. Also returns the allowances that it took, in order.
@@ -369,12 +168,6 @@ fn apply_allowances(
 
   merged = sets.labels(group_of.size)
   (group_of.map(group => merged[group]), used)
-}
-
-spec fn are_merged(sets: graph.UnionFind, group_of: [Size], allowance: Allowance) -> Bool {
-  group_of.get(allowance.from) is some(a)
-    and group_of.get(allowance.to) is some(b)
-    and sets.smallest_in_set(a) == sets.smallest_in_set(b)
 }
 
 fn by_district(map: StateMap, used: [Allowance]) -> Map<DistrictId, List<Allowance>> {

@@ -1,10 +1,5 @@
-// What the verdicts say about the map itself. There's no code here, only terms for claims, and
-// proofs.
+// Terms for what a verdict says about the map's own borders, and proofs that a right one says it.
 part of stitch
-
-spec fn members(found: Findings, district: DistrictId) -> [PrecinctId] {
-  if district < found.map.districts.size { found.map.districts[district].precincts } else { [] }
-}
 
 // Whether the map's borders between these precincts connect them, with these allowances' help.
 spec fn is_one_area_with(map: StateMap, ids: [PrecinctId], used: [Allowance]) -> Bool {
@@ -32,6 +27,15 @@ spec fn matches_map(found: Findings, district: DistrictId, verdict: Verdict) -> 
     }
     :split(pieces, used) => not is_whole
       and every piece in pieces { is_one_area_with(found.map, piece, used) }
+  }
+}
+
+// Whether `ids` lie in the district, and no border within it leads out of them.
+spec fn is_closed(found: Findings, district: DistrictId, ids: [PrecinctId]) -> Bool {
+  every a in ids {
+    members(found, district).has(a) and every b in 0..found.map.precincts.size {
+      if touches(found.map, a, b) { ids.has(b) }
+    }
   }
 }
 
@@ -106,15 +110,6 @@ proof fn pieces_are_not_one_area(
   side = range_list(0, found.map.precincts.size).map(id => pieces[0].has(id))
   prove cuts_no_border(found.map, members(found, district), side)
   prove members(found, district).has(pieces[0][0]) and members(found, district).has(pieces[1][0])
-}
-
-// Whether `ids` lie in the district, and no border within it leads out of them.
-spec fn is_closed(found: Findings, district: DistrictId, ids: [PrecinctId]) -> Bool {
-  every a in ids {
-    members(found, district).has(a) and every b in 0..found.map.precincts.size {
-      if touches(found.map, a, b) { ids.has(b) }
-    }
-  }
 }
 
 // A division that cuts no border among `ids` cuts no fragment there, and no link.

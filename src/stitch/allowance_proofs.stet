@@ -1,5 +1,57 @@
-// Steps in the proof that the allowances under a district are enough for it, and are all needed.
+// Terms for the allowances under a district, and proofs that they're enough and are all needed.
 part of stitch
+
+// Whether those that were used are among the allowances, lie in the district and are all needed.
+spec fn are_used_fairly(
+  found: Findings,
+  allowances: [Allowance],
+  district: DistrictId,
+  used: [Allowance],
+) -> Bool {
+  are_needed(found, used) and every allowance in used {
+    allowances.has(allowance) and lies_in(found.map, allowance, district)
+  }
+}
+
+// Whether each allowance is all that holds some two areas together.
+spec fn are_needed(found: Findings, used: [Allowance]) -> Bool {
+  used.all_distinct(allowance => allowance) and every one in used {
+    any side: List<Bool> { cuts_only(found, side, used, one) }
+  }
+}
+
+spec fn cuts_only(found: Findings, side: [Bool], used: [Allowance], one: Allowance) -> Bool {
+  is_clean_cut(found, side) and every other in used { is_cut(other, side) == (other == one) }
+}
+
+// Whether none of the district's allowances, used or not, leads from one piece to another.
+spec fn are_kept_apart(
+  map: StateMap,
+  allowances: [Allowance],
+  district: DistrictId,
+  pieces: [List<PrecinctId>],
+) -> Bool {
+  every allowance in allowances {
+    if lies_in(map, allowance, district) {
+      every piece in pieces { piece.has(allowance.from) == piece.has(allowance.to) }
+    }
+  }
+}
+
+// Whether each allowance within one district has the same number at both ends.
+spec fn are_applied(map: StateMap, allowances: [Allowance], group_of: [Size]) -> Bool {
+  every allowance in allowances {
+    if is_in_one_district(map, allowance) {
+      group_of.get(allowance.from) == group_of.get(allowance.to)
+    }
+  }
+}
+
+spec fn are_merged(sets: graph.UnionFind, group_of: [Size], allowance: Allowance) -> Bool {
+  group_of.get(allowance.from) is some(a)
+    and group_of.get(allowance.to) is some(b)
+    and sets.smallest_in_set(a) == sets.smallest_in_set(b)
+}
 
 // A division that cuts only an earlier allowance may cut the new one too. Swapping the sides of all
 // that's `apart` mends that, and changes nothing else.
