@@ -1,5 +1,6 @@
 // Which characters a name or a file may not have.
 import unicode
+import ./mistakes { Source, invalid }
 
 // A reviewer can't see these, so they could make two different names look like one.
 fn is_invisible(c: Char) -> Bool {
@@ -11,7 +12,7 @@ fn is_invisible(c: Char) -> Bool {
 
 // Stet uses these private-use characters to stand for bytes that aren't UTF-8. So a name with one
 // would be changed on its way to a checker's COUNTY, or to the log.
-pub fn is_reserved(c: Char) -> Bool { c is '\u{10fe80}'..='\u{10feff}' }
+fn is_reserved(c: Char) -> Bool { c is '\u{10fe80}'..='\u{10feff}' }
 
 // No name may have one of these.
 pub fn is_illegible(c: Char) -> Bool {
@@ -20,20 +21,44 @@ pub fn is_illegible(c: Char) -> Bool {
 }
 
 // Nor may a file, apart from the white space that separates its words and lines.
-pub fn is_forbidden(c: Char) -> Bool {
+fn is_forbidden(c: Char) -> Bool {
   c is not ' ' | '\t' | '\n' | '\r' | '\u{c}' and is_illegible(c)
 }
+
+pub fn refuse_forbidden_characters(source: Source, file: Str) {
+  claim succeeds == every text in file.lines() { is_allowed(text) }
+  claim if succeeds { has_legible_words(file) }
+
+  // `lines` drops one byte-order mark, which spreadsheets put at the start of what they export.
+  for index, text in file.lines() {
+    if text.chars.first_where(is_forbidden) is some(c) {
+      code = Int(c).hex(4).upper_ascii()
+      kind: LogLine = if is_reserved(c) { "reserved" } else { "invisible" }
+      fail invalid(source, index + 1, "it has the {kind} character U+{code}")
+    }
+
+    proof words_are_legible(text)
+  }
+}
+
+// The rest are terms for claims, and proofs.
 
 pub spec fn is_legible(name: [u8]) -> Bool {
   every c: Char { not (is_illegible(c) and utf8_chars(name).has(Int(c))) }
 }
 
-pub spec fn is_allowed(line: [u8]) -> Bool {
+pub spec fn has_legible_words(file: Str) -> Bool {
+  every text in file.lines() {
+    every word in text.word_list() { is_legible(word) }
+  }
+}
+
+spec fn is_allowed(line: [u8]) -> Bool {
   every c: Char { not (is_forbidden(c) and utf8_chars(line).has(Int(c))) }
 }
 
 // A line's words have only its characters, and none of those that separate them.
-pub proof fn words_are_legible(line: [u8]) {
+proof fn words_are_legible(line: [u8]) {
   require is_utf8(line), is_allowed(line)
   claim every word in line.word_list() { is_legible(word) }
   decreases line.size

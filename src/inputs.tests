@@ -1,4 +1,9 @@
+import ./adjacency_file { Row }
+import ./allowance_file { read_allowances }
+import ./exceptions { Allowance }
 import ./grids { RowStyle }
+import ./mistakes { InvalidInput, Source }
+import ./plan_file { read_csv_row }
 import ./state_map { Region }
 
 test "a map has each precinct's county, district and neighbors" {

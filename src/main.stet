@@ -6,11 +6,14 @@ import io
 import logging
 import system
 import tasks
+import ./allowance_file
 import ./backlog { Backlog }
 import ./checks
 import ./exceptions { Exceptions }
 import ./findings { Findings }
 import ./inputs
+import ./mistakes { InvalidInput }
+import ./plan_file
 import ./state_map { StateMap }
 import ./stitch
 import ./summary
@@ -41,10 +44,10 @@ Options is cli.Cli {
 type Jobs = Int where it >= 1, "has to be at least 1"
 type Timeout = Duration where it > 0s, "has to be more than 0s"
 
-fn read_inputs(options: Options) -> (StateMap, Exceptions, inputs.Header?) {
+fn read_inputs(options: Options) -> (StateMap, Exceptions, plan_file.Header?) {
   adjacency = io.read_text(options.adjacency.path())
   plan = io.read_text(options.plan.path())
-  format: inputs.PlanFormat = if options.csv { :csv } else { :words }
+  format: plan_file.PlanFormat = if options.csv { :csv } else { :words }
   allow = if options.allow is some(file) {
     io.read_text(file.path()) catch e {
       // A mistake in those two files is reported first.
@@ -56,17 +59,17 @@ fn read_inputs(options: Options) -> (StateMap, Exceptions, inputs.Header?) {
   }
 
   map = inputs.read_map(adjacency, plan, allow, format)
-  allowances = inputs.read_allowances(map, allow)
+  allowances = allowance_file.read_allowances(map, allow)
   water = if options.water is some(name) {
-    inputs.read_water(map, system.raw_name_bytes(name))
+    plan_file.read_water(map, system.raw_name_bytes(name))
   } else {
     none
   }
 
-  (map, Exceptions { allowances, water }, inputs.skipped_header(map, plan, format))
+  (map, Exceptions { allowances, water }, plan_file.skipped_header(map, plan, format))
 }
 
-fn report_invalid(options: Options, mistake: inputs.InvalidInput) -> u8 {
+fn report_invalid(options: Options, mistake: InvalidInput) -> u8 {
   file = match mistake.source {
     :adjacency => options.adjacency.text()
     :plan => options.plan.text()
@@ -77,7 +80,7 @@ fn report_invalid(options: Options, mistake: inputs.InvalidInput) -> u8 {
   io.report(2, "county-stitch: {place}: {mistake.message}")
 }
 
-fn log_header(header: inputs.Header) {
+fn log_header(header: plan_file.Header) {
   logging.info("header skipped", [("first", "{header.first}"), ("second", "{header.second}")])
 
   // This lets the backlog write it before the first check starts, without waiting for a reader.
@@ -88,7 +91,7 @@ fn log_header(header: inputs.Header) {
 // since they block until their reader is ready, and meanwhile no check would be read or stopped.
 fn run_checks(
   map: StateMap,
-  header: inputs.Header?,
+  header: plan_file.Header?,
   options: checks.Options,
 ) -> (Findings, List<LogLine>) uses programs, tasks, Clock, Exec.standard_stream, Log.implement {
   with Backlog = backlog.new() {
@@ -127,7 +130,7 @@ fn main() -> u8 {
   (map, exceptions, header) = read_inputs(options) catch e {
     return match e {
       io.Error(reason) => io.report(2, "county-stitch: {reason}")
-      inputs.InvalidInput(mistake) => report_invalid(options, mistake)
+      InvalidInput(mistake) => report_invalid(options, mistake)
     }
   }
 
