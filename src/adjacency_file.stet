@@ -6,13 +6,28 @@ import ./state_map { PrecinctId }
 // A line of the adjacency file.
 pub data Row { line: Int, name: Str, county: Str, neighbors: List<Str> }
 
-pub fn read_rows(adjacency: Str) -> List<Row> {
-  claim if succeeds and has_legible_words(adjacency) {
+// A precinct's id is the position of its row.
+pub data Adjacency {
+  rows: List<Row>,
+  ids: Map<Text, PrecinctId>,
+  neighbors: List<List<PrecinctId>>,
+}
+
+// Each step goes through the whole file, so its mistakes come ahead of the next one's.
+pub fn read(file: Str) -> Adjacency {
+  rows = read_rows(file)
+  ids = precinct_ids(rows)
+  neighbors = mutual_neighbors(rows, ids)
+  Adjacency { rows, ids, neighbors }
+}
+
+pub fn read_rows(file: Str) -> List<Row> {
+  claim if succeeds and has_legible_words(file) {
     every row in result { is_legible(row.name) and is_legible(row.county) }
   }
 
   var rows = List<Row>()
-  for index, text in adjacency.lines() {
+  for index, text in file.lines() {
     line = index + 1
     words = text.words().list()
     match words {
@@ -42,7 +57,7 @@ fn county_cell(text: Str, name: Str) -> Str? {
   if gap.has('\t') { from_county.cut('\t').0.trim_end() } else { none }
 }
 
-pub fn precinct_ids(rows: [Row]) -> Map<Text, PrecinctId> {
+fn precinct_ids(rows: [Row]) -> Map<Text, PrecinctId> {
   claim if succeeds { is_index(result, rows) }
 
   var ids = Map<Text, PrecinctId>()
@@ -58,7 +73,7 @@ pub fn precinct_ids(rows: [Row]) -> Map<Text, PrecinctId> {
 }
 
 // A border counts for both of its precincts, whichever of them lists it.
-pub fn mutual_neighbors(rows: [Row], ids: Map<Text, PrecinctId>) -> List<List<PrecinctId>> {
+fn mutual_neighbors(rows: [Row], ids: Map<Text, PrecinctId>) -> List<List<PrecinctId>> {
   proved require is_index(ids, rows)
   claim if succeeds {
     result.size == rows.size and every a, list in result {

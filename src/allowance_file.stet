@@ -5,7 +5,7 @@ import ./mistakes { invalid }
 import ./state_map { StateMap }
 
 // Returns the allowances in the file's order.
-pub fn read_allowances(map: StateMap, file: Str) -> List<Allowance> {
+pub fn read(map: StateMap, file: Str) -> List<Allowance> {
   claim succeeds
     == every text in file.lines() { text.word_list().is_empty() or is_valid_allowance(map, text) }
   claim if succeeds { are_written_as(map, result, file.lines()) }

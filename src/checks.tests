@@ -4,7 +4,7 @@ import sim
 import system { FakeLog, FsError }
 import tasks
 import ./findings { Status }
-import ./inputs
+import ./samples { map_of }
 
 with Exec, Scripts = FakeExec.new(), Net = FakeStreams.new(), Log = FakeLog.new()
 
@@ -16,7 +16,7 @@ fn prints(report: Str, delay: Duration = 0s) -> Script {
 
 // Checks the counties Ash, Birch and Cedar. Unless `others_take` is too long, the last two finish.
 fn check_three(ash: Script, jobs: Size = 3, others_take: Duration = 1s) -> List<Status> {
-  map = inputs.read_map("a Ash b\nb Birch\nc Cedar\n", "a 1\nb 1\nc 2\n")
+  map = map_of("a Ash b\nb Birch\nc Cedar\n", "a 1\nb 1\nc 2\n")
   Exec.register_once("check", ash)
   Exec.register_once("check", prints("fragment 1 b\nlink b Ash\n", others_take))
   Exec.register_once("check", prints("fragment 2 c\n", others_take))

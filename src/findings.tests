@@ -1,4 +1,4 @@
-import ./inputs
+import ./samples { map_of }
 import ./protocol
 
 const ash = 0
@@ -6,7 +6,7 @@ const birch = 1
 
 // a1 - a2 - a3 - b1, where a1 is in district 1 and the rest are in district 2.
 fn sample_map() -> StateMap {
-  inputs.read_map("a1 Ash a2\na2 Ash a3\na3 Ash b1\nb1 Birch\n", "a1 1\na2 2\na3 2\nb1 2\n")
+  map_of("a1 Ash a2\na2 Ash a3\na3 Ash b1\nb1 Birch\n", "a1 1\na2 2\na3 2\nb1 2\n")
 }
 
 fn Findings.send(edit self, county: CountyId, lines: Str) {
@@ -55,7 +55,7 @@ test "a line that disagrees with the map is rejected" {
 
 test "a fragment has to be connected by borders between its own precincts" {
   // a1 - a2 - a3 - b1 - a4, all in one district.
-  map = inputs.read_map(
+  map = map_of(
     "a1 Ash a2\na2 Ash a3\na3 Ash b1\nb1 Birch a4\na4 Ash\n",
     "a1 1\na2 1\na3 1\nb1 1\na4 1\n",
   )

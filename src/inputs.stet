@@ -1,21 +1,66 @@
-// Puts the input files together, as a map of the state.
-import ./adjacency_file { mutual_neighbors, precinct_ids, read_rows, share_border }
+// Reads all the inputs, and decides which mistake is reported if there are several. Each file's own
+// rules are in its own module.
+import io
+import ./adjacency_file { Adjacency, read_rows, share_border }
+import ./allowance_file
 import ./characters { has_legible_words, is_legible, refuse_forbidden_characters }
+import ./exceptions { Exceptions }
 import ./mistakes { invalid }
 import ./numbering { Numbering }
-import ./plan_file { PlanFormat, csv_fields, has_other_row, is_placed, read_csv_plan, read_plan }
+import ./plan_file {
+  Header, PlanFormat, csv_fields, has_other_row, is_placed, read_csv_plan, read_plan,
+}
 import ./state_map { Precinct, PrecinctId, StateMap }
 
-// The allowances are only searched for forbidden characters. `read_allowances` does the rest.
-pub fn read_map(
+pub data Files { adjacency: Path, plan: Path, format: PlanFormat, allow: Path? }
+pub data Inputs { map: StateMap, exceptions: Exceptions, header: Header? }
+
+// The allowances' text, which is empty if there's no file or it can't be read.
+pub data AllowText { text: Text = "", error: io.Error? = none }
+
+// The first mistake ends the reading, so the order of the steps here and in `parse` is the order of
+// mistakes.
+pub fn read(files: Files, water_name: List<u8>?) -> Inputs {
+  adjacency = io.read_text(files.adjacency)
+  plan = io.read_text(files.plan)
+  var allow = AllowText {}
+  if files.allow is some(path) {
+    allow = AllowText { text: io.read_text(path) } catch e { AllowText { error: e } }
+  }
+
+  parse(adjacency, plan, files.format, allow, water_name)
+}
+
+pub fn parse(
   adjacency: Str,
   plan: Str,
-  allowances: Str = "",
   format: PlanFormat = :words,
-) -> StateMap {
+  allow: AllowText = AllowText {},
+  water_name: List<u8>? = none,
+) -> Inputs {
+  claim if succeeds {
+    has_legible_names(result.map) and has_legible_words(allow.text)
+  }
+
+  // These come first, since an invisible character is often the cause of another mistake.
+  refuse_forbidden_characters(:adjacency, adjacency)
+  refuse_forbidden_characters(:plan, plan)
+  refuse_forbidden_characters(:allowances, allow.text)
+
+  (map, header) = read_map(adjacency, plan, format)
+  if allow.error is some(e) { fail e }
+  allowances = allowance_file.read(map, allow.text)
+  water = if water_name is some(name) { plan_file.read_water(map, name) } else { none }
+  Inputs { map, exceptions: Exceptions { allowances, water }, header }
+}
+
+// Reads the adjacency file, and then the plan.
+fn read_map(adjacency: Str, plan: Str, format: PlanFormat) -> (StateMap, Header?) {
+  proved require has_legible_words(adjacency) and has_legible_words(plan)
+
   // The map has the precincts and the borders of the adjacency file's rows, and no others.
   claim if succeeds and read_rows(adjacency) returns file_rows {
-    result.precincts.size == file_rows.size and every a, precinct in result.precincts {
+    result.0.precincts.size == file_rows.size and every a, precinct in result.0.precincts {
       precinct.name == file_rows[a].name
         and every b: PrecinctId { precinct.neighbors.has(b) == share_border(file_rows, a, b) }
     }
@@ -24,15 +69,15 @@ pub fn read_map(
   // Each precinct is in the county that its row names, and the district that the plan names.
   claim if succeeds and read_rows(adjacency) returns file_rows {
     every id, row in file_rows {
-      result.counties[result.precincts[id].county].name == row.county
+      result.0.counties[result.0.precincts[id].county].name == row.county
     }
   }
 
   claim if succeeds and format == :words {
     every text in plan.lines() {
       if text.word_list() is [name, district] {
-        any precinct in result.precincts {
-          precinct.name == name and result.districts[precinct.district].name == district
+        any precinct in result.0.precincts {
+          precinct.name == name and result.0.districts[precinct.district].name == district
         }
       }
     }
@@ -41,8 +86,8 @@ pub fn read_map(
   // In CSV, every precinct has a row, and is in the district that its row names. So no precinct's
   // row is skipped as a header.
   claim if succeeds and format == :csv {
-    every precinct in result.precincts {
-      is_placed(plan.lines(), precinct.name, result.districts[precinct.district].name)
+    every precinct in result.0.precincts {
+      is_placed(plan.lines(), precinct.name, result.0.districts[precinct.district].name)
     }
   }
 
@@ -50,21 +95,14 @@ pub fn read_map(
   claim if succeeds and format == :csv {
     every at, text in plan.lines() {
       if csv_fields(text) is [name, district] and has_other_row(plan.lines(), at, district) {
-        any precinct in result.precincts { precinct.name == name }
+        any precinct in result.0.precincts { precinct.name == name }
       }
     }
   }
 
-  claim if succeeds { has_legible_names(result) and has_legible_words(allowances) }
+  claim if succeeds { has_legible_names(result.0) }
 
-  // These come first, since an invisible character is often the cause of another mistake.
-  refuse_forbidden_characters(:adjacency, adjacency)
-  refuse_forbidden_characters(:plan, plan)
-  refuse_forbidden_characters(:allowances, allowances)
-
-  rows = read_rows(adjacency)
-  ids = precinct_ids(rows)
-  neighbors = mutual_neighbors(rows, ids)
+  Adjacency { rows, ids, neighbors } = adjacency_file.read(adjacency)
   var counties = Numbering(), districts = Numbering(), precincts = List<Precinct>()
   district_of = match format {
     :words => read_plan(plan, ids, edit districts)
@@ -92,7 +130,9 @@ pub fn read_map(
     }
   }
 
-  StateMap.new(precincts, counties.names(), districts.names())
+  map = StateMap.new(precincts, counties.names(), districts.names())
+  header = plan_file.skipped_header(map, plan, format)
+  (map, header)
 }
 
 pub spec fn has_legible_names(map: StateMap) -> Bool {

@@ -1,13 +1,13 @@
 import ./adjacency_file { Row }
-import ./allowance_file { read_allowances }
 import ./exceptions { Allowance }
 import ./grids { RowStyle }
 import ./mistakes { InvalidInput, Source }
 import ./plan_file { read_csv_row }
+import ./samples { map_of }
 import ./state_map { Region }
 
 test "a map has each precinct's county, district and neighbors" {
-  map = read_map("a1 Ash a2\nb1 Birch a2\na2 Ash a1 b1\n", "b1 east\na1 west\na2 east\n")
+  map = map_of("a1 Ash a2\nb1 Birch a2\na2 Ash a1 b1\n", "b1 east\na1 west\na2 east\n")
   expect map.precincts == [
     Precinct { name: "a1", county: 0, district: 1, neighbors: [2] },
     Precinct { name: "b1", county: 1, district: 0, neighbors: [2] },
@@ -20,27 +20,28 @@ test "a map has each precinct's county, district and neighbors" {
 }
 
 test "a border counts once and both ways, and no precinct borders itself" {
-  map = read_map("a Ash b b a\nb Ash\n", "a 1\nb 1\n")
+  map = map_of("a Ash b b a\nb Ash\n", "a 1\nb 1\n")
   expect map.precincts[0].neighbors == [1] and map.precincts[1].neighbors == [0]
 }
 
 test "blank lines, tabs, CR LF and a byte-order mark make no difference" {
-  plain = read_map("a Ash b\nb Birch\n", "a 1\nb 2\n")
-  expect read_map("\u{feff}a\tAsh \t b\r\n\r\n b  Birch", "\u{feff}a 1\r\n \r\nb\t2") == plain
+  plain = map_of("a Ash b\nb Birch\n", "a 1\nb 2\n")
+  expect map_of("\u{feff}a\tAsh \t b\r\n\r\n b  Birch", "\u{feff}a 1\r\n \r\nb\t2") == plain
 }
 
 test "allowances keep their order and their words, even if they repeat or already touch" {
-  map = read_map("a Ash b\nb Ash\ni Birch\n", "a 1\nb 1\ni 2\n")
-  expect read_allowances(map, each("", "\u{feff}", " \r\n\n")).is_empty()
-  expect read_allowances(map, "\u{feff}i\ta  ferry from\tPort Ash \r\n\ni a ferry\na b bridge") == [
-    Allowance { from: 2, to: 0, reason: "ferry from Port Ash" },
-    Allowance { from: 2, to: 0, reason: "ferry" },
-    Allowance { from: 0, to: 1, reason: "bridge" },
-  ]
+  map = map_of("a Ash b\nb Ash\ni Birch\n", "a 1\nb 1\ni 2\n")
+  expect allowance_file.read(map, each("", "\u{feff}", " \r\n\n")).is_empty()
+  expect allowance_file.read(map, "\u{feff}i\ta  ferry from\tPort Ash \r\n\ni a ferry\na b bridge")
+    == [
+      Allowance { from: 2, to: 0, reason: "ferry from Port Ash" },
+      Allowance { from: 2, to: 0, reason: "ferry" },
+      Allowance { from: 0, to: 1, reason: "bridge" },
+    ]
 }
 
 fn mistake(adjacency: Str, plan: Str, allowances: Str = "", format: PlanFormat = :words) -> Text {
-  _ = read_allowances(read_map(adjacency, plan, allowances, format), allowances) catch e {
+  _ = parse(adjacency, plan, format, AllowText { text: allowances }) catch InvalidInput(e) {
     return "{e.source.name} {e.line else 0}: {e.message.unquoted()}"
   }
 
@@ -81,13 +82,14 @@ test "a bad allowance is reported with its line, even if it would be ignored" {
 }
 
 test "however a line of allowances ends, the next one is read or the file is refused" {
-  map = read_map("a Ash\nb Ash\n", "a 1\nb 1\n")
+  map = map_of("a Ash\nb Ash\n", "a 1\nb 1\n")
   for end in short_texts(4, ["\r", "\n", " ", "\u{c}"]) {
     file = "{end}a b ferry{end}b a bridge{end}"
     if end.has('\n') {
-      expect read_allowances(map, file).map(allowance => allowance.reason) == ["ferry", "bridge"]
+      expect allowance_file.read(map, file).map(allowance => allowance.reason)
+        == ["ferry", "bridge"]
     } else if end.has('\r') {
-      expect read_allowances(map, file) fails InvalidInput { line: some(1), .. }
+      expect allowance_file.read(map, file) fails InvalidInput { line: some(1), .. }
     }
   }
 }
@@ -149,7 +151,7 @@ test "a CSV plan gives the same map, whatever its header, quotes and line ends" 
   header =
     each("", "Id,District\n", "\"Id, 2020\", New\tdistrict\r\r\n", ",\n", "z,01\n\n", "Id,a\n")
   rows = each("b,2\na,1\n", "\"b\",2\r\n \r\na,\"1\"", "\"b\",\"2\"\n\u{c}\na,1\r\n\r\n")
-  expect read_map(pair, start + header + rows, format: :csv) == read_map(pair, "b 2\na 1\n")
+  expect map_of(pair, start + header + rows, format: :csv) == map_of(pair, "b 2\na 1\n")
 }
 
 test "a name in CSV is exactly its field's text" {
@@ -163,8 +165,8 @@ test "a name in CSV is exactly its field's text" {
     ("\"\"\"\"", "\""),
   )
   adjacency = "{name} Ash b\nb Ash\n"
-  expect read_map(adjacency, "{field},{field}\nb,1\n", format: :csv)
-    == read_map(adjacency, "{name} {name}\nb 1\n")
+  expect map_of(adjacency, "{field},{field}\nb,1\n", format: :csv)
+    == map_of(adjacency, "{name} {name}\nb 1\n")
 }
 
 fn csv_mistake(plan: Str) -> Text { mistake(pair, plan, format: :csv) }
@@ -263,7 +265,7 @@ test "a plan has the same map or the same mistake in CSV as in words" (
   expected = mistake(odd_adjacency, in_words)
   expect mistake(odd_adjacency, in_csv, format: :csv) == expected
   if expected == "none" {
-    expect read_map(odd_adjacency, in_csv, format: :csv) == read_map(odd_adjacency, in_words)
+    expect map_of(odd_adjacency, in_csv, format: :csv) == map_of(odd_adjacency, in_words)
   }
 }
 
@@ -329,7 +331,7 @@ test "a CSV plan is read like one in words, but for a first row that can only be
   expected = mistake(odd_adjacency, in_words)
   expect mistake(odd_adjacency, in_csv, format: :csv).replace("two fields, ", "") == expected
   if expected == "none" {
-    expect read_map(odd_adjacency, in_csv, format: :csv) == read_map(odd_adjacency, in_words)
+    expect map_of(odd_adjacency, in_csv, format: :csv) == map_of(odd_adjacency, in_words)
   }
 }
 

@@ -6,14 +6,12 @@ import io
 import logging
 import system
 import tasks
-import ./allowance_file
 import ./backlog { Backlog }
 import ./checks
-import ./exceptions { Exceptions }
 import ./findings { Findings }
-import ./inputs
+import ./inputs { Inputs }
 import ./mistakes { InvalidInput }
-import ./plan_file
+import ./plan_file { Header }
 import ./state_map { StateMap }
 import ./stitch
 import ./summary
@@ -44,29 +42,15 @@ Options is cli.Cli {
 type Jobs = Int where it >= 1, "has to be at least 1"
 type Timeout = Duration where it > 0s, "has to be more than 0s"
 
-fn read_inputs(options: Options) -> (StateMap, Exceptions, plan_file.Header?) {
-  adjacency = io.read_text(options.adjacency.path())
-  plan = io.read_text(options.plan.path())
-  format: plan_file.PlanFormat = if options.csv { :csv } else { :words }
-  allow = if options.allow is some(file) {
-    io.read_text(file.path()) catch e {
-      // A mistake in those two files is reported first.
-      _ = inputs.read_map(adjacency, plan, format: format)
-      fail e
-    }
-  } else {
-    ""
+fn read_inputs(options: Options) -> Inputs {
+  files = inputs.Files {
+    adjacency: options.adjacency.path(),
+    plan: options.plan.path(),
+    format: if options.csv { :csv } else { :words },
+    allow: options.allow?.path(),
   }
 
-  map = inputs.read_map(adjacency, plan, allow, format)
-  allowances = allowance_file.read_allowances(map, allow)
-  water = if options.water is some(name) {
-    plan_file.read_water(map, system.raw_name_bytes(name))
-  } else {
-    none
-  }
-
-  (map, Exceptions { allowances, water }, plan_file.skipped_header(map, plan, format))
+  inputs.read(files, options.water.map(name => system.raw_name_bytes(name)))
 }
 
 fn report_invalid(options: Options, mistake: InvalidInput) -> u8 {
@@ -80,7 +64,7 @@ fn report_invalid(options: Options, mistake: InvalidInput) -> u8 {
   io.report(2, "county-stitch: {place}: {mistake.message}")
 }
 
-fn log_header(header: plan_file.Header) {
+fn log_header(header: Header) {
   logging.info("header skipped", [("first", "{header.first}"), ("second", "{header.second}")])
 
   // This lets the backlog write it before the first check starts, without waiting for a reader.
@@ -89,11 +73,8 @@ fn log_header(header: plan_file.Header) {
 
 // Also returns any lines that are left to log. The real Log and Stdout have to stay off this list,
 // since they block until their reader is ready, and meanwhile no check would be read or stopped.
-fn run_checks(
-  map: StateMap,
-  header: plan_file.Header?,
-  options: checks.Options,
-) -> (Findings, List<LogLine>) uses programs, tasks, Clock, Exec.standard_stream, Log.implement {
+fn run_checks(map: StateMap, header: Header?, options: checks.Options) -> (Findings, List<LogLine>)
+    uses programs, tasks, Clock, Exec.standard_stream, Log.implement {
   with Backlog = backlog.new() {
     tasks.all(
       () => {
@@ -114,34 +95,34 @@ fn main() -> u8 {
   // What's printed, and the exit code, come from the verdicts on what the checks reported.
   claim before io.write_stdout(output) {
     last checks.check_counties returned found
-      and last read_inputs returned (_, exceptions, _)
-      and output == summary.text(found, stitch.verdicts(found, exceptions))
+      and last read_inputs returned given
+      and output == summary.text(found, stitch.verdicts(found, given.exceptions))
   }
 
   claim not (checks.check_counties called and io.write_stdout never failed)
     or (last checks.check_counties returned found
-      and last read_inputs returned (_, exceptions, _)
-      and result == summary.exit_code(stitch.verdicts(found, exceptions)))
+      and last read_inputs returned given
+      and result == summary.exit_code(stitch.verdicts(found, given.exceptions)))
 
   // No check starts, and so no verdict is given, on a map with an illegible name.
   claim before checks.check_counties(checked, _) { inputs.has_legible_names(checked) }
 
   options = cli.read<Options>("county-stitch") catch e { return cli.report(e) }
-  (map, exceptions, header) = read_inputs(options) catch e {
+  given = read_inputs(options) catch e {
     return match e {
       io.Error(reason) => io.report(2, "county-stitch: {reason}")
       InvalidInput(mistake) => report_invalid(options, mistake)
     }
   }
 
-  (found, unlogged) = run_checks(map, header, checks.Options {
+  (found, unlogged) = run_checks(given.map, given.header, checks.Options {
     checker: exec.any_program(options.checker.setting(), options.arguments.texts()),
     jobs: options.jobs else cores.count(),
     timeout: options.timeout,
   })
 
   for line in unlogged { Log.line(line) }
-  verdicts = stitch.verdicts(found, exceptions)
+  verdicts = stitch.verdicts(found, given.exceptions)
   io.write_stdout(summary.text(found, verdicts)) catch e {
     return io.report(4, "county-stitch: the results weren't all written: {e}")
   }

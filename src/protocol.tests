@@ -1,7 +1,7 @@
-import ./inputs
+import ./samples { map_of }
 
 test "a check is sent its own precincts, each border once, and the crossings" {
-  map = inputs.read_map("a1 Ash a2\na2 Ash b1\nb1 Birch\n", "a1 1\na2 2\nb1 2\n")
+  map = map_of("a1 Ash a2\na2 Ash b1\nb1 Birch\n", "a1 1\na2 2\nb1 2\n")
   expect county_input(map, 0)
     == "precinct a1 1\nprecinct a2 2\nborder a1 a2\ncrossing a2 b1 Birch\n"
   expect county_input(map, 1) == "precinct b1 2\ncrossing b1 a2 Ash\n"

@@ -1,10 +1,10 @@
 import ./grids { Grid }
-import ./inputs
+import ./samples { map_of }
 import ./protocol
 
 // Judges a state whose counties all succeed, with these reports.
 fn judge_reports(adjacency: Str, plan: Str, reports: [Str]) -> List<Verdict> {
-  map = inputs.read_map(adjacency, plan)
+  map = map_of(adjacency, plan)
   var found = Findings.new(map)
   for county, report in reports {
     for line in report.lines() {
@@ -61,7 +61,7 @@ test "an unknown district lists each of its unfinished counties once, and no oth
 }
 
 test "stitching agrees with a flood fill of the whole state" (grid: Grid, broken: grids.Label?) {
-  map = inputs.read_map(grid.adjacency(), grid.plan())
+  map = map_of(grid.adjacency(), grid.plan())
   var found = Findings.new(map)
   for id, county in grid.counties() {
     for line in grid.report(county).lines() { found.accept(id, protocol.parse_line(line)) }
@@ -87,7 +87,7 @@ test "whatever fragments the checks make up, a district gets the right answer or
   grid: Grid,
   labels: [Bool; 12],
 ) {
-  map = inputs.read_map(grid.adjacency(), grid.plan())
+  map = map_of(grid.adjacency(), grid.plan())
   var found = Findings.new(map)
   for id, county in grid.counties() {
     for line in grid.made_up_report(county, labels).lines() {
