@@ -1,6 +1,6 @@
 // The rules of the adjacency file, whose lines are PRECINCT COUNTY NEIGHBOR...
 import ./characters { has_legible_words, is_legible }
-import ./mistakes { Source, invalid }
+import ./mistakes { invalid }
 import ./state_map { PrecinctId }
 
 // A line of the adjacency file.
@@ -102,15 +102,6 @@ fn mutual_neighbors(rows: [Row], ids: Map<Text, PrecinctId>) -> List<List<Precin
   }
 
   neighbors
-}
-
-pub fn known_precinct(
-  ids: Map<Text, PrecinctId>,
-  name: Str,
-  source: Source,
-  line: Int,
-) -> PrecinctId {
-  ids.get(name) else fail invalid(source, line, "precinct {name} isn't in the adjacency file")
 }
 
 // The rest are terms for the claims above.

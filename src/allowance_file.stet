@@ -1,7 +1,6 @@
 // The rules of the file of allowances, whose lines are PRECINCT PRECINCT REASON...
-import ./adjacency_file { known_precinct }
 import ./exceptions { Allowance }
-import ./mistakes { invalid }
+import ./mistakes { invalid, unknown_precinct }
 import ./state_map { StateMap }
 
 // Returns the allowances in the file's order.
@@ -30,8 +29,8 @@ pub fn read(map: StateMap, file: Str) -> List<Allowance> {
     }
 
     allowances.push(Allowance {
-      from: known_precinct(map.ids, first, :allowances, line),
-      to: known_precinct(map.ids, second, :allowances, line),
+      from: map.ids.get(first) else fail unknown_precinct(first, :allowances, line),
+      to: map.ids.get(second) else fail unknown_precinct(second, :allowances, line),
       reason: words[2..].join(" "),
     })
   }

@@ -16,13 +16,14 @@ fn is_reserved(c: Char) -> Bool { c is '\u{10fe80}'..='\u{10feff}' }
 
 // No name may have one of these.
 pub fn is_illegible(c: Char) -> Bool {
-  // Nearly all of a file is printable ASCII, which needs no lookup.
+  // Nearly all names are printable ASCII, which needs no lookup.
   c is not '!'..='~' and (is_invisible(c) or is_reserved(c))
 }
 
 // Nor may a file, apart from the white space that separates its words and lines.
 fn is_forbidden(c: Char) -> Bool {
-  c is not ' ' | '\t' | '\n' | '\r' | '\u{c}' and is_illegible(c)
+  // This runs on every character of every file, so printable ASCII is let by in one test.
+  c is not ' '..='~' | '\t' | '\n' | '\r' | '\u{c}' and is_illegible(c)
 }
 
 pub fn refuse_forbidden_characters(source: Source, file: Str) {

@@ -5,15 +5,12 @@ import ./adjacency_file { Adjacency, read_rows, share_border }
 import ./allowance_file
 import ./characters { has_legible_words, is_legible, refuse_forbidden_characters }
 import ./exceptions { Exceptions }
-import ./mistakes { invalid }
 import ./numbering { Numbering }
-import ./plan_file {
-  Header, PlanFormat, csv_fields, has_other_row, is_placed, read_csv_plan, read_plan,
-}
+import ./plan_file { Plan, PlanFormat, csv_fields, has_other_row, is_placed }
 import ./state_map { Precinct, PrecinctId, StateMap }
 
 pub data Files { adjacency: Path, plan: Path, format: PlanFormat, allow: Path? }
-pub data Inputs { map: StateMap, exceptions: Exceptions, header: Header? }
+pub data Inputs { map: StateMap, exceptions: Exceptions, header: plan_file.Row? }
 
 // The allowances' text, which is empty if there's no file or it can't be read.
 pub data AllowText { text: Text = "", error: io.Error? = none }
@@ -55,8 +52,8 @@ pub fn parse(
 }
 
 // Reads the adjacency file, and then the plan.
-fn read_map(adjacency: Str, plan: Str, format: PlanFormat) -> (StateMap, Header?) {
-  proved require has_legible_words(adjacency) and has_legible_words(plan)
+fn read_map(adjacency: Str, plan: Str, format: PlanFormat) -> (StateMap, plan_file.Row?) {
+  proved require has_legible_words(adjacency)
 
   // The map has the precincts and the borders of the adjacency file's rows, and no others.
   claim if succeeds and read_rows(adjacency) returns file_rows {
@@ -87,7 +84,7 @@ fn read_map(adjacency: Str, plan: Str, format: PlanFormat) -> (StateMap, Header?
   // row is skipped as a header.
   claim if succeeds and format == :csv {
     every precinct in result.0.precincts {
-      is_placed(plan.lines(), precinct.name, result.0.districts[precinct.district].name)
+      is_placed(plan.lines(), :csv, precinct.name, result.0.districts[precinct.district].name)
     }
   }
 
@@ -102,13 +99,10 @@ fn read_map(adjacency: Str, plan: Str, format: PlanFormat) -> (StateMap, Header?
 
   claim if succeeds { has_legible_names(result.0) }
 
-  Adjacency { rows, ids, neighbors } = adjacency_file.read(adjacency)
-  var counties = Numbering(), districts = Numbering(), precincts = List<Precinct>()
-  district_of = match format {
-    :words => read_plan(plan, ids, edit districts)
-    :csv => read_csv_plan(plan, ids, edit districts)
-  }
-
+  listed = adjacency_file.read(adjacency)
+  Plan { district_of, districts, header } = plan_file.read(plan, format, listed)
+  Adjacency { rows, neighbors, .. } = take listed  // This frees each part after its last use.
+  var counties = Numbering(), precincts = List<Precinct>()
   for id, row in rows {
     invariant precincts.size == id and every done in 0..id {
       precincts[done].name == rows[done].name
@@ -117,22 +111,15 @@ fn read_map(adjacency: Str, plan: Str, format: PlanFormat) -> (StateMap, Header?
         and district_of[done] == precincts[done].district
     }
 
-    district = district_of[id] else fail invalid(:plan, none, "precinct {row.name} has no district")
-    county = counties.number(row.county)
-    precincts.push(Precinct { name: row.name, county, district, neighbors: neighbors[id] })
+    precincts.push(Precinct {
+      name: row.name,
+      county: counties.number(row.county),
+      district: district_of[id],
+      neighbors: neighbors[id],
+    })
   }
 
-  prove if format == :csv {
-    every precinct in precincts {
-      any title, at in districts.numbers {
-        at == precinct.district and is_placed(plan.lines(), precinct.name, title)
-      }
-    }
-  }
-
-  map = StateMap.new(precincts, counties.names(), districts.names())
-  header = plan_file.skipped_header(map, plan, format)
-  (map, header)
+  (StateMap.new(precincts, counties.names(), districts.names()), header)
 }
 
 pub spec fn has_legible_names(map: StateMap) -> Bool {

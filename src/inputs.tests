@@ -2,7 +2,6 @@ import ./adjacency_file { Row }
 import ./exceptions { Allowance }
 import ./grids { RowStyle }
 import ./mistakes { InvalidInput, Source }
-import ./plan_file { read_csv_row }
 import ./samples { map_of }
 import ./state_map { Region }
 
@@ -296,10 +295,10 @@ test "a short line is a row exactly when it's a way to write two fields" {
   }
 
   for text in short_texts(7) {
-    if written.get(text + "\n") is some(fields) {
-      expect read_csv_row(text, 1) == fields
+    if written.get(text + "\n") is some((precinct, district)) {
+      expect plan_file.read_csv_row(text, 1) == plan_file.Row { line: 1, precinct, district }
     } else {
-      expect read_csv_row(text, 1) fails InvalidInput { .. }
+      expect plan_file.read_csv_row(text, 1) fails InvalidInput { .. }
     }
   }
 }

@@ -11,7 +11,7 @@ import ./checks
 import ./findings { Findings }
 import ./inputs { Inputs }
 import ./mistakes { InvalidInput }
-import ./plan_file { Header }
+import ./plan_file
 import ./state_map { StateMap }
 import ./stitch
 import ./summary
@@ -64,8 +64,8 @@ fn report_invalid(options: Options, mistake: InvalidInput) -> u8 {
   io.report(2, "county-stitch: {place}: {mistake.message}")
 }
 
-fn log_header(header: Header) {
-  logging.info("header skipped", [("first", "{header.first}"), ("second", "{header.second}")])
+fn log_header(header: plan_file.Row) {
+  logging.info("header skipped", [("first", "{header.precinct}"), ("second", "{header.district}")])
 
   // This lets the backlog write it before the first check starts, without waiting for a reader.
   _ = tasks.sleep(0s)
@@ -73,8 +73,11 @@ fn log_header(header: Header) {
 
 // Also returns any lines that are left to log. The real Log and Stdout have to stay off this list,
 // since they block until their reader is ready, and meanwhile no check would be read or stopped.
-fn run_checks(map: StateMap, header: Header?, options: checks.Options) -> (Findings, List<LogLine>)
-    uses programs, tasks, Clock, Exec.standard_stream, Log.implement {
+fn run_checks(
+  map: StateMap,
+  header: plan_file.Row?,
+  options: checks.Options,
+) -> (Findings, List<LogLine>) uses programs, tasks, Clock, Exec.standard_stream, Log.implement {
   with Backlog = backlog.new() {
     tasks.all(
       () => {

@@ -8,3 +8,7 @@ pub data InvalidInput { source: Source, line: Int?, message: LogLine }
 pub fn invalid(source: Source, line: Int?, take message: LogLine) -> InvalidInput {
   InvalidInput { source, line, message }
 }
+
+pub fn unknown_precinct(name: Str, source: Source, line: Int) -> InvalidInput {
+  invalid(source, line, "precinct {name} isn't in the adjacency file")
+}

@@ -1,162 +1,146 @@
 // The rules of the plan, whose rows give a precinct and its district, in words or in CSV.
 import csv
-import ./adjacency_file { known_precinct }
-import ./characters { has_legible_words, is_legible }
-import ./mistakes { invalid }
+import ./adjacency_file { Adjacency, is_index }
+import ./characters { is_legible }
+import ./mistakes { InvalidInput, invalid, unknown_precinct }
 import ./numbering { Numbering }
 import ./state_map { DistrictId, PrecinctId, StateMap }
 
 pub type PlanFormat = words | csv
 
-// The first row of a CSV plan.
-pub data Header { line: Size, first: Text, second: Text }
+pub data Row { line: Size, precinct: Text, district: Text }
 
-// Returns each precinct's district, or none where the plan leaves it out.
-pub fn read_plan(
-  plan: Str,
-  ids: Map<Text, PrecinctId>,
-  edit districts: Numbering,
-) -> List<DistrictId?> {
-  proved require has_legible_words(plan)
-  claim if succeeds { are_assigned(plan.lines(), ids, result, districts) }
+// `header` is the row that was skipped, if any.
+pub data Plan { district_of: List<DistrictId>, districts: Numbering, header: Row? }
 
-  var district_of = List<DistrictId?>.filled(ids.size, none)
-  for index, text in plan.lines() {
-    invariant are_assigned(plan.lines()[..index], ids, district_of, districts)
+// A CSV plan's first row is a header if it names no precinct, and no later row has its district.
+// That's settled as the rows are read, so that none is parsed twice.
+pub fn read(file: Str, format: PlanFormat, adjacency: Adjacency) -> Plan {
+  proved require is_index(adjacency.ids, adjacency.rows)
 
-    line = index + 1
-    words = text.words().list()
-    if words.is_empty() { continue }
-    [name, district] = words else fail invalid(:plan, line, "expected a precinct and its district")
-    id = unassigned_precinct(ids, district_of, name, line)
-    district_of[id] = districts.number(district)
+  // Every precinct has a row, and is in the district that it names.
+  claim if succeeds {
+    result.district_of.size == adjacency.rows.size and every id, row in adjacency.rows {
+      is_placed_in(file.lines(), format, row.name, result.districts, result.district_of[id])
+    }
   }
 
-  district_of
-}
-
-// Like `read_plan`, for a plan in CSV.
-pub fn read_csv_plan(
-  plan: Str,
-  ids: Map<Text, PrecinctId>,
-  edit districts: Numbering,
-) -> List<DistrictId?> {
-  proved require has_distinct_ids(ids)
-  claim if succeeds { are_placed(plan.lines(), ids, result, districts) }
+  // Every row names a precinct, unless it's in CSV and no other row has its district.
   claim if succeeds {
-    every at, text in plan.lines() {
-      if csv_fields(text) is [first, second] and has_other_row(plan.lines(), at, second) {
-        is_known(ids, first)
+    every at, text in file.lines() {
+      if fields(text, format) is [first, second]
+          and (format == :words or has_other_row(file.lines(), at, second)) {
+        is_known(adjacency.ids, first)
       }
     }
   }
 
-  lines = plan.lines()
-  if possible_header(lines, ids) is some(header) {
-    // Reading the later rows finds their districts, so they're only searched if that stops early.
-    later = read_csv_rows(lines, header.line, ids, edit districts) catch e {
-      if not has_district(lines[header.line..], header.second) { fail e }
-      none
+  ids = adjacency.ids
+  lines = file.lines()
+  header = if format == :csv { unknown_first_row(lines, ids) } else { none }
+  var assigned = List<DistrictId?>.filled(adjacency.rows.size, none), districts = Numbering()
+  var mistake: InvalidInput? = none
+  for index, text in lines {
+    invariant mistake is not none or are_placed(lines[..index], format, ids, assigned, districts)
+    invariant mistake is not none or are_known(lines[..index], format, ids, header)
+
+    // The first mistake waits for the other rows only if they could still rule out the header.
+    if mistake is not none and header is none { break }
+    line = index + 1
+    if header?.line == line or text.trim().is_empty() { continue }
+    row = read_row(text, line, format) catch e {
+      mistake = mistake else e
+      continue
     }
 
-    if later is some(district_of) and not districts.numbers.has(header.second) {
-      return district_of
+    // If its district comes again, the first row is an ordinary one, and its mistake comes first.
+    if header is some(first) and first.district == row.district {
+      fail district_mistake(first) else unknown_precinct(first.precinct, :plan, first.line)
+    }
+
+    if mistake is none {
+      assign(row, ids, edit assigned, edit districts) catch e { mistake = e }
     }
   }
 
-  // There's no header, so a first row with an unknown precinct is refused like any other.
-  read_csv_rows(lines, 0, ids, edit districts)
+  if mistake is some(e) { fail e }
+  Plan { district_of: districts_of_all(assigned, adjacency.rows), districts, header }
 }
 
-// Returns the first row, unless it names a precinct. It's a header if no later row has its
-// district.
-fn possible_header(lines: [Str], ids: Map<Text, PrecinctId>) -> Header? {
-  claim if succeeds and result is some(header) {
-    1 <= header.line <= lines.size
-      and (every text in lines[..header.line - 1] { csv_fields(text).is_empty() })
-      and csv_fields(lines[header.line - 1]) is [first, second]
+// Returns a CSV plan's first row if it names no precinct. That's either a header or a mistake.
+fn unknown_first_row(lines: [Str], ids: Map<Text, PrecinctId>) -> Row? {
+  claim if succeeds and result is some(row) {
+    1 <= row.line <= lines.size
+      and (every text in lines[..row.line - 1] { csv_fields(text).is_empty() })
+      and csv_fields(lines[row.line - 1]) is [first, second]
       and not is_known(ids, first)
-      and second == header.second
+      and second == row.district
   }
 
   index = try lines.find_where(text => not text.trim().is_empty())
-  line = index + 1
-  (first, second) = read_csv_row(lines[index], line)
-  if ids.has(first) { none } else { Header { line, first, second } }
+  row = read_row(lines[index], index + 1, :csv)
+  if ids.has(row.precinct) { none } else { row }
 }
 
-// A line that isn't a row of two fields has no district.
-fn has_district(lines: [Str], district: Str) -> Bool {
-  for index, text in lines {
-    if text.trim().is_empty() { continue }
-    (_, second) = read_csv_row(text, index + 1) catch _ { continue }
-    if second == district { return true }
+fn read_row(text: Str, line: Size, format: PlanFormat) -> Row {
+  proved require not text.trim().is_empty()
+  claim if succeeds {
+    result.line == line
+      and fields(text, format) is [first, second]
+      and first == result.precinct
+      and second == result.district
   }
 
-  false
-}
-
-// Returns the row that was skipped, if any, when this map was read from this plan.
-pub fn skipped_header(map: StateMap, plan: Str, format: PlanFormat) -> Header? {
   match format {
-    :words => none
-    :csv => possible_header(plan.lines(), map.ids)
+    :words => read_word_row(text, line)
+    :csv => read_csv_row(text, line)
   }
 }
 
-// Reads all but the first `skipped` lines.
-fn read_csv_rows(
-  lines: [Str],
-  skipped: Size,
-  ids: Map<Text, PrecinctId>,
-  edit districts: Numbering,
-) -> List<DistrictId?> {
-  proved require has_distinct_ids(ids) and skipped <= lines.size
-  proved require every text in lines[..skipped] {
-    if csv_fields(text) is [first, _] { not is_known(ids, first) }
-  }
-
-  claim if succeeds { are_placed(lines, ids, result, districts) }
-  claim if succeeds { are_read(lines[skipped..], ids, districts) }
-
-  var district_of = List<DistrictId?>.filled(ids.size, none)
-  for index, text in lines {
-    invariant are_placed(lines[..index], ids, district_of, districts)
-    invariant index <= skipped or are_read(lines[skipped..index], ids, districts)
-
-    line = index + 1
-    if line <= skipped or text.trim().is_empty() { continue }
-    (name, district) = read_csv_row(text, line)
-    if district.is_empty() { fail invalid(:plan, line, "precinct {name} has no district") }
-
-    // It would pass "1" and "1 " off as two districts, and a checker would take "District 1" for
-    // two words.
-    if has_white_space(district) {
-      fail invalid(:plan, line, "district {district} has white space in its name")
-    }
-
-    id = unassigned_precinct(ids, district_of, name, line)
-    district_of[id] = districts.number(district)
-  }
-
-  district_of
+fn read_word_row(text: Str, line: Size) -> Row {
+  var words = text.words()
+  (some(precinct), some(district), none) = (words.next(), words.next(), words.next())
+    else fail invalid(:plan, line, "expected a precinct and its district")
+  Row { line, precinct, district }
 }
 
 // Takes one line, since a field never runs on to the next.
-pub fn read_csv_row(text: Str, line: Int) -> (Text, Text) {
-  proved require not text.trim().is_empty()
-  claim if succeeds {
-    csv_fields(text) is [first, second] and first == result.0 and second == result.1
-  }
-
+pub fn read_csv_row(text: Str, line: Size) -> Row {
   // A lone CR is white space, as in the other files, but `csv` would refuse it even in a header.
   rows = csv.rows(text.replace("\r", " "), ',') catch e {
     fail invalid(:plan, line, "{e.kind.message()}")
   }
 
-  [[first, second]] =
+  [[precinct, district]] =
     rows else fail invalid(:plan, line, "expected two fields, a precinct and its district")
-  (first, second)
+  Row { line, precinct, district }
+}
+
+fn assign(
+  row: Row,
+  ids: Map<Text, PrecinctId>,
+  edit assigned: List<DistrictId?>,
+  edit districts: Numbering,
+) {
+  if district_mistake(row) is some(mistake) { fail mistake }
+  id = ids.get(row.precinct) else fail unknown_precinct(row.precinct, :plan, row.line)
+  if assigned[id] is not none {
+    fail invalid(:plan, row.line, "precinct {row.precinct} is listed twice")
+  }
+
+  assigned[id] = districts.number(row.district)
+}
+
+// Only CSV has a way to write these. White space would pass "1" and "1 " off as two districts, and
+// a checker would take "District 1" for two words.
+fn district_mistake(row: Row) -> InvalidInput? {
+  if row.district.is_empty() {
+    invalid(:plan, row.line, "precinct {row.precinct} has no district")
+  } else if has_white_space(row.district) {
+    invalid(:plan, row.line, "district {row.district} has white space in its name")
+  } else {
+    none
+  }
 }
 
 // White space is the only illegible thing left in a file that has no forbidden character.
@@ -166,15 +150,20 @@ fn has_white_space(field: Str) -> Bool {
   field.chars.first_where(characters.is_illegible) is not none
 }
 
-fn unassigned_precinct(
-  ids: Map<Text, PrecinctId>,
-  district_of: [DistrictId?],
-  name: Str,
-  line: Int,
-) -> PrecinctId {
-  id = known_precinct(ids, name, :plan, line)
-  if district_of[id] is not none { fail invalid(:plan, line, "precinct {name} is listed twice") }
-  id
+// Refuses a plan that leaves out a precinct.
+fn districts_of_all(assigned: [DistrictId?], rows: [adjacency_file.Row]) -> List<DistrictId> {
+  claim if succeeds {
+    result.size == rows.size
+      and every id, district in result { assigned.get(id) == some(some(district)) }
+  }
+
+  var district_of = List<DistrictId>()
+  for id, row in rows {
+    district = assigned[id] else fail invalid(:plan, none, "precinct {row.name} has no district")
+    district_of.push(district)
+  }
+
+  district_of
 }
 
 // Returns the district of this name, if the plan has one, and refuses a plan that has no other.
@@ -193,20 +182,10 @@ pub fn read_water(map: StateMap, name: [u8]) -> DistrictId? {
 
 // The rest are terms for the claims above.
 
-spec fn are_assigned(
-  lines: [Str],
-  ids: Map<Text, PrecinctId>,
-  district_of: [DistrictId?],
-  districts: Numbering,
-) -> Bool {
-  every text in lines {
-    if text.word_list() is [name, district] {
-      any known, id in ids {
-        known == name and any title, number in districts.numbers {
-          title == district and district_of.get(id) == some(some(number))
-        }
-      }
-    }
+spec fn fields(text: Str, format: PlanFormat) -> List<List<u8>> {
+  match format {
+    :words => text.word_list()
+    :csv => csv_fields(text)
   }
 }
 
@@ -216,7 +195,7 @@ pub spec fn csv_fields(text: Str) -> List<List<u8>> {
   csv.table_of(csv.without_bom(text.bytes.replace("\r", " "), true), ',').first() else []
 }
 
-// Whether a row other than the one at `at` has this district.
+// Whether a CSV row other than the one at `at` has this district.
 pub spec fn has_other_row(lines: [Str], at: Int, district: [u8]) -> Bool {
   any other, text in lines {
     other != at and csv_fields(text) is [_, second] and second == district
@@ -224,43 +203,55 @@ pub spec fn has_other_row(lines: [Str], at: Int, district: [u8]) -> Bool {
 }
 
 // Whether some row puts the precinct in this district, and no row puts it in another.
-pub spec fn is_placed(lines: [Str], precinct: [u8], district: [u8]) -> Bool {
-  (any text in lines { csv_fields(text) is [first, _] and first == precinct })
+pub spec fn is_placed(lines: [Str], format: PlanFormat, precinct: [u8], district: [u8]) -> Bool {
+  (any text in lines { fields(text, format) is [first, _] and first == precinct })
     and every text in lines {
-      if csv_fields(text) is [first, second] and first == precinct { second == district }
+      if fields(text, format) is [first, second] and first == precinct { second == district }
     }
 }
 
+// The same, for a district that's known by its number.
+pub spec fn is_placed_in(
+  lines: [Str],
+  format: PlanFormat,
+  precinct: [u8],
+  districts: Numbering,
+  number: DistrictId,
+) -> Bool {
+  any title, at in districts.numbers { at == number and is_placed(lines, format, precinct, title) }
+}
+
+// Whether just the precincts that these lines name have been assigned, each as its row says.
 spec fn are_placed(
   lines: [Str],
+  format: PlanFormat,
   ids: Map<Text, PrecinctId>,
-  district_of: [DistrictId?],
+  assigned: [DistrictId?],
   districts: Numbering,
 ) -> Bool {
   every name, id in ids {
-    if district_of.get(id) is some(some(number)) {
-      any title, at in districts.numbers { at == number and is_placed(lines, name, title) }
+    if assigned.get(id) is some(some(number)) {
+      is_placed_in(lines, format, name, districts, number)
     } else {
-      every text in lines { not (csv_fields(text) is [first, _] and first == name) }
+      every text in lines { not (fields(text, format) is [first, _] and first == name) }
     }
   }
 }
 
-spec fn has_distinct_ids(ids: Map<Text, PrecinctId>) -> Bool {
-  every a, i in ids {
-    every b, j in ids { i != j or a == b }
+// Whether each row, apart from the header, names a precinct and hasn't the header's district.
+spec fn are_known(
+  lines: [Str],
+  format: PlanFormat,
+  ids: Map<Text, PrecinctId>,
+  header: Row?,
+) -> Bool {
+  every at, text in lines {
+    if header?.line != at + 1 and fields(text, format) is [first, second] {
+      is_known(ids, first) and not (header is some(row) and row.district == second)
+    }
   }
 }
 
 spec fn is_known(ids: Map<Text, PrecinctId>, precinct: [u8]) -> Bool {
   any name, _ in ids { name == precinct }
-}
-
-// Whether each row names a known precinct, and its district has been numbered.
-spec fn are_read(lines: [Str], ids: Map<Text, PrecinctId>, districts: Numbering) -> Bool {
-  every text in lines {
-    if csv_fields(text) is [first, second] {
-      is_known(ids, first) and any title, _ in districts.numbers { title == second }
-    }
-  }
 }
