@@ -105,7 +105,7 @@ fn read_word_row(text: Str, line: Size) -> Row {
 }
 
 // Takes one line, since a field never runs on to the next.
-pub fn read_csv_row(text: Str, line: Size) -> Row {
+fn read_csv_row(text: Str, line: Size) -> Row {
   // A lone CR is white space, as in the other files, but `csv` would refuse it even in a header.
   rows = csv.rows(text.replace("\r", " "), ',') catch e {
     fail invalid(:plan, line, "{e.kind.message()}")
