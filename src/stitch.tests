@@ -2,34 +2,48 @@ import ./grids { Grid }
 import ./samples { map_of }
 import ./protocol
 
-// Judges a state whose counties all succeed, with these reports.
-fn judge_reports(adjacency: Str, plan: Str, reports: [Str]) -> List<Verdict> {
+// Judges a state whose checks print these reports, and all succeed but for `failing`. If the
+// reports `are_correct`, no line may be rejected and nothing found missing.
+fn judge_reports(
+  adjacency: Str,
+  plan: Str,
+  reports: [Text],
+  failing: CountyId? = none,
+  are_correct: Bool = false,
+) -> List<Verdict> {
   map = map_of(adjacency, plan)
   var found = Findings.new(map)
   for county, report in reports {
     for line in report.lines() {
-      found.accept(county, protocol.parse_line(line)) catch _ {}
+      found.accept(county, protocol.parse_line(line)) catch _ { expect not are_correct }
     }
 
-    _ = found.end(county, :succeeded)
+    omission = found.end(county, if failing == county { :failed } else { :succeeded })
+    expect omission is none or not are_correct
   }
 
   verdicts(found)
 }
 
 test "two fragments of one county can be joined through another county" {
-  reports = ["fragment 1 a1\nfragment 1 a2\nlink a1 B\nlink a2 B", "fragment 1 b\nlink b A"]
+  reports: List<Text> = [
+    "fragment 1 a1\nfragment 1 a2\nlink a1 B\nlink a2 B",
+    "fragment 1 b\nlink b A",
+  ]
   expect judge_reports("a1 A b\na2 A b\nb B", "a1 1\na2 1\nb 1", reports) == [:contiguous]
 }
 
 test "a link through another district joins nothing" {
-  reports = ["fragment 1 a1\nfragment 1 a2\nlink a1 B\nlink a2 B", "fragment 2 b\nlink b A"]
+  reports: List<Text> = [
+    "fragment 1 a1\nfragment 1 a2\nlink a1 B\nlink a2 B",
+    "fragment 2 b\nlink b A",
+  ]
   expect judge_reports("a1 A b\na2 A b\nb B", "a1 1\na2 1\nb 2", reports)
     == [:split([[0], [1]], []), :contiguous]
 }
 
 test "a link joins only the precincts that it touches in the far county" {
-  reports = [
+  reports: List<Text> = [
     "fragment 1 a1\nfragment 1 a2\nlink a1 B\nlink a2 B",
     "fragment 1 b1\nfragment 1 b2\nlink b1 A\nlink b2 A",
   ]
@@ -61,14 +75,9 @@ test "an unknown district lists each of its unfinished counties once, and no oth
 }
 
 test "stitching agrees with a flood fill of the whole state" (grid: Grid, broken: grids.Label?) {
-  map = map_of(grid.adjacency(), grid.plan())
-  var found = Findings.new(map)
-  for id, county in grid.counties() {
-    for line in grid.report(county).lines() { found.accept(id, protocol.parse_line(line)) }
-    expect found.end(id, if broken == county { :failed } else { :succeeded }) is none
-  }
-
-  actual = verdicts(found)
+  reports = grid.counties().map(county => grid.report(county))
+  failing = grid.counties().find_where(county => broken == county)
+  actual = judge_reports(grid.adjacency(), grid.plan(), reports, failing, are_correct: true)
   expect actual.size == grid.districts().size
   for id, district in grid.districts() {
     members = grid.members(district)
@@ -87,17 +96,8 @@ test "whatever fragments the checks make up, a district gets the right answer or
   grid: Grid,
   labels: [Bool; 12],
 ) {
-  map = map_of(grid.adjacency(), grid.plan())
-  var found = Findings.new(map)
-  for id, county in grid.counties() {
-    for line in grid.made_up_report(county, labels).lines() {
-      found.accept(id, protocol.parse_line(line)) catch _ {}
-    }
-
-    _ = found.end(id, :succeeded)
-  }
-
-  for id, verdict in verdicts(found) {
+  reports = grid.counties().map(county => grid.made_up_report(county, labels))
+  for id, verdict in judge_reports(grid.adjacency(), grid.plan(), reports) {
     members = grid.members(grid.districts()[id])
     areas = grids.areas(members)
     if members.any(n => not grid.has_true_fragments(grid.cells[n].county, labels)) {
