@@ -9,6 +9,16 @@ import time
 CHECKER = os.path.join(os.path.dirname(os.path.abspath(__file__)), "..", "example", "check.awk")
 
 
+def run_tool(label, options, time_limit=None):
+    """Runs it on the files adjacency and plan, with the example's checker, and prints the time."""
+    command = [os.environ["PROGRAM"], "--adjacency", "adjacency", "--plan", "plan", *options]
+    command += ["awk", "-f", CHECKER]
+    began = time.monotonic()
+    ran = subprocess.run(command, capture_output=True, text=True, timeout=time_limit)
+    print(f"{label}: {time.monotonic() - began:.1f} s")
+    return ran
+
+
 def neighbors(n, side):
     row, column = divmod(n, side)
     steps = [(row > 0, -side), (column > 0, -1), (column < side - 1, 1), (row < side - 1, side)]
@@ -60,10 +70,7 @@ def check(side, county_side, options):
             writer.writerow(["Precinct ID", "District"])
             writer.writerows((f"p{n}", district) for n, district in enumerate(districts))
 
-    command = [os.environ["PROGRAM"], "--adjacency", "adjacency", "--plan", "plan", *options]
-    began = time.monotonic()
-    ran = subprocess.run([*command, "awk", "-f", CHECKER], capture_output=True, text=True)
-    print(f"{side * side} precincts, {county_side ** 2} to a county: {time.monotonic() - began:.1f} s")
+    ran = run_tool(f"{side * side} precincts, {county_side ** 2} to a county", options)
     assert ran.returncode == 1, (ran.returncode, ran.stderr[-1000:])
     assert ran.stdout == expected_output(districts, side)
 
@@ -77,9 +84,7 @@ def check_lake(counties, shore=400_000):
             adjacency.write(f"p{n} {counties[n * len(counties) // shore]} lake\n")
             plan.write(f"p{n} 1\n")
 
-    command = [os.environ["PROGRAM"], "--adjacency", "adjacency", "--plan", "plan"]
-    command += ["--timeout", "30s", "awk", "-f", CHECKER]
-    ran = subprocess.run(command, capture_output=True, text=True)
+    ran = run_tool(f"a lake whose shore is in {len(counties)} counties", ["--timeout", "30s"])
     assert ran.stdout == "district 1: contiguous\n", ran.stdout
 
 
@@ -103,11 +108,8 @@ def check_islands(count, district_count):
         expected.append(f"district {district}: joined by {len(ferries[district])} allowances\n")
         expected += ferries[district]
 
-    command = [os.environ["PROGRAM"], "--adjacency", "adjacency", "--plan", "plan"]
-    command += ["--allow", "allow", "--water", "0", "awk", "-f", CHECKER]
-    began = time.monotonic()
-    ran = subprocess.run(command, capture_output=True, text=True, timeout=60)
-    print(f"{count} islands in {district_count} districts: {time.monotonic() - began:.1f} s")
+    options = ["--allow", "allow", "--water", "0"]
+    ran = run_tool(f"{count} islands in {district_count} districts", options, time_limit=60)
     assert ran.returncode == 0, (ran.returncode, ran.stderr[-1000:])
     assert ran.stdout == "".join(expected)
 
