@@ -34,7 +34,6 @@
 
 - If the system has too few files or processes to start another check, fewer run at once from then on, and the log says so. A county fails for that only if no other check is running.
 - A deadline counts from that county's own start. A check that reaches it is killed with no grace period, and isn't retried.
-- Deadlines keep counting while the tool is suspended, as by Ctrl-Z, though it can neither read nor stop its checks meanwhile. When it resumes, a check that has ended is accepted even if it ran late, and one that's still waiting to be read may have timed out.
 - After a check exits, the processes that it started get 2 seconds to end, within its deadline, and what they print is part of its report. If one is still running then, it's killed, and the check has failed.
 - A check is stopped early after 20 rejected lines, or at a line that's over 64 KiB longer than its whole input.
 - A county with a rejected line is listed as unreadable, even if its check then fails or times out. The log has both.

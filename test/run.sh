@@ -52,9 +52,14 @@ diff in_words out
 expect_exit 1 "$PROGRAM" --adjacency adjacency.txt --plan plan.csv --csv \
   sh -c 'grep -q "header skipped.*GEOID20.*District" err && awk -f check.awk'
 
-# Only the last file of allowances is opened.
-echo 'a2 c3 ferry' > ferries
-expect_exit 0 stitch --allow missing --allow ferries awk -f check.awk
+# README.md's ferry. Only the last file of allowances is opened.
+expect_exit 0 stitch --allow missing --allow allow.txt awk -f check.awk
+diff - out <<'END'
+district 1: contiguous
+district 2: joined by 1 allowance
+  allowance a2 c3: ferry from Port Ash
+district 3: contiguous
+END
 
 # Runs some shell code in place of Cedar's check, and expects just Cedar's districts to be unknown.
 expect_cedar() {

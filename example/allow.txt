@@ -1,0 +1,1 @@
+a2 c3 ferry from Port Ash
