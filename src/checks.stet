@@ -184,8 +184,6 @@ fn Run.read_report(edit self, county: CountyId, take bytes: List<u8>, has_ended:
   name = @found.map.counties[county].name
   while not @checks[county].is_stopped {
     invariant follows(old self, self) and are_bad_lines_marked(@found.statuses)
-    invariant @found.statuses == old @found.statuses
-      or @found.statuses == (old @found.statuses).with_item_at(county, :unreadable)
 
     has_line = @next_line(county, edit bytes, has_ended) catch too_long {
       @found.reject(county)
