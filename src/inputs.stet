@@ -103,19 +103,20 @@ fn read_map(adjacency: Str, plan: Str, format: PlanFormat) -> (StateMap, plan_fi
   Plan { district_of, districts, header } = plan_file.read(plan, format, listed)
   Adjacency { rows, neighbors, .. } = take listed  // This frees each part after its last use.
   var counties = Numbering(), precincts = List<Precinct>()
-  for id, row in rows {
+  spec all_neighbors = neighbors
+  for id, own_neighbors in take neighbors {
     invariant precincts.size == id and every done in 0..id {
       precincts[done].name == rows[done].name
-        and precincts[done].neighbors == neighbors[done]
+        and precincts[done].neighbors == all_neighbors[done]
         and counties.numbers.get(rows[done].county) == precincts[done].county
         and district_of[done] == precincts[done].district
     }
 
     precincts.push(Precinct {
-      name: row.name,
-      county: counties.number(row.county),
+      name: rows[id].name,
+      county: counties.number(rows[id].county),
       district: district_of[id],
-      neighbors: neighbors[id],
+      neighbors: own_neighbors,
     })
   }
 
